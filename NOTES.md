@@ -1,0 +1,16 @@
+# Notes
+
+## Open questions
+None.
+
+## Rules that must always hold
+1. Of all the tickets below the total, an item wins exactly as many as it weighs, so an item that
+   weighs zero is never drawn.
+2. A ticket draws the item that I'd reach by walking through the items and subtracting their weights.
+3. A ticket that's out of range, a draw with no weight left and a change that would overflow the
+   total are refused, and a refusal leaves my urn as it was.
+4. Adding, reweighting or drawing one item leaves the others as they were, and the total is always
+   the sum of the weights.
+5. An item that I draw without replacement is gone, with all of its weight, and its handle never
+   reaches another item.
+6. Drawing and reweighting take logarithmic time.
