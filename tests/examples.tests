@@ -1,0 +1,58 @@
+// These see only what a user of the package sees.
+import urn { Refusal, Urn }
+
+const most = Int.max_value()
+
+// What each ticket draws, in order.
+fn winners(letters: Urn<Text>) -> Text {
+  var out = ""
+  for ticket in 0..letters.total() { out.add(letters.draw(ticket).item) }
+  out
+}
+
+test "each item wins as many tickets as it weighs" {
+  var letters = Urn<Text>.new()
+  _ = letters.add("a", 3)
+  _ = letters.add("b", 0)
+  c = letters.add("c", 2)
+  expect winners(letters) == "aaacc" and letters.size() == 3
+  expect letters.draw(3).handle == c and letters.draw(3).weight == 2
+  expect letters.entries().map(entry => "{entry.item}{entry.weight}") == ["a3", "b0", "c2"]
+}
+
+test "equal items are separate entries" {
+  var letters = Urn<Text>.new()
+  first = letters.add("a", 1)
+  second = letters.add("a", 1)
+  expect first != second and letters.draw(0).handle == first and letters.draw(1).handle == second
+}
+
+test "a draw with no weight left is refused, whatever the ticket" {
+  var letters = Urn<Text>.new()
+  if each(false, true) { _ = letters.add("a", 0) }
+  expect letters.draw(each(-1, 0, 1)) fails :no_weight_left
+}
+
+test "a ticket that's out of range is refused" {
+  var letters = Urn<Text>.new()
+  _ = letters.add("a", 3)
+  expect letters.draw(each(Int.min_value(), -1, 3, most)) fails :ticket_out_of_range
+}
+
+test "a negative weight is refused" {
+  var letters = Urn<Text>.new()
+  expect letters.add("a", each(-1, Int.min_value())) fails :negative_weight
+  expect letters.size() == 0
+}
+
+test "the total can reach the largest Int, and not pass it" {
+  var letters = Urn<Text>.new()
+  _ = letters.add("a", most - 1)
+  expect letters.add("b", each(2, most)) fails :total_overflow
+  _ = letters.add("c", 1)
+  _ = letters.add("d", 0)
+  expect letters.total() == most and letters.size() == 3
+  expect letters.draw(most - 2).item == "a" and letters.draw(most - 1).item == "c"
+}
+
+expect "{Refusal.total_overflow}" == "the total weight can't be more than 9223372036854775807"
