@@ -15,7 +15,12 @@ pub type Handle<T> { slot: Size }
 pub data Entry<T: Owned> { handle: Handle<T>, item: read T, weight: Int }
 
 // Why a call was refused. A refused call leaves the urn as it was.
-pub type Refusal = no_weight_left | ticket_out_of_range | negative_weight | total_overflow
+pub type Refusal =
+  | no_weight_left
+  | ticket_out_of_range
+  | negative_weight
+  | total_overflow
+  | no_such_item
 
 Refusal is Shown {
   fn text(self) -> Text {
@@ -24,6 +29,7 @@ Refusal is Shown {
       :ticket_out_of_range => "a ticket has to be at least 0, and less than the total weight"
       :negative_weight => "a weight can't be negative"
       :total_overflow => "the total weight can't be more than {Int.max_value()}"
+      :no_such_item => "the item isn't in the urn"
     }
   }
 }
@@ -39,6 +45,15 @@ pub fn Urn.total(self) -> Int { @tree.total }
 // The number of items, including those that weigh zero.
 pub fn Urn.size(self) -> Int { @items.size }
 
+pub fn Urn.has(self, handle: Handle<T>) -> Bool { handle.slot < @items.size }
+
+// Returns the item itself and not a copy, so "if edit urn.get(handle) is some(item)" can change it.
+pub fn Urn.get(self, handle: Handle<T>) -> edit T? { @items.get(handle.slot) }
+
+pub fn Urn.weight(self, handle: Handle<T>) -> Int? {
+  if @has(handle) { @tree.weights[handle.slot] } else { none }
+}
+
 // Puts an item in the urn, and returns its handle.
 pub fn Urn.add(edit self, take item: T, weight: Int) -> Handle<T> fails Refusal {
   check_weight(weight, @total())
@@ -47,6 +62,13 @@ pub fn Urn.add(edit self, take item: T, weight: Int) -> Handle<T> fails Refusal 
   @tree.grow()
   @tree.set(slot, weight)
   Handle { slot }
+}
+
+// Changes an item's weight. At zero it stays in the urn, but can't be drawn.
+pub fn Urn.set_weight(edit self, handle: Handle<T>, weight: Int) fails Refusal {
+  current = @weight(handle) else fail :no_such_item
+  check_weight(weight, @total() - current)
+  @tree.set(handle.slot, weight)
 }
 
 // Draws with replacement: returns the item that a ticket selects, and leaves it in the urn.

@@ -55,4 +55,44 @@ test "the total can reach the largest Int, and not pass it" {
   expect letters.draw(most - 2).item == "a" and letters.draw(most - 1).item == "c"
 }
 
+test "a new weight counts from the next draw, and the item keeps its place" {
+  var letters = Urn<Text>.new()
+  a = letters.add("a", 3)
+  b = letters.add("b", 0)
+  letters.set_weight(b, 2)
+  expect winners(letters) == "aaabb"
+  letters.set_weight(a, 0)
+  expect winners(letters) == "bb" and letters.has(a) and letters.weight(a) == 0
+  letters.set_weight(a, 1)
+  expect winners(letters) == "abb"
+}
+
+test "an item that was just drawn can be reweighted and edited" {
+  var letters = Urn<Text>.new()
+  _ = letters.add("a", 4)
+  drawn = letters.draw(0)
+  handle = drawn.handle
+  letters.set_weight(handle, drawn.weight / 2)
+  if edit letters.get(handle) is some(item) { item.add("!") }
+  expect winners(letters) == "a!a!"
+}
+
+test "a new weight takes the place of the old one when the total is checked" {
+  var letters = Urn<Text>.new()
+  a = letters.add("a", most - 5)
+  b = letters.add("b", 2)
+  letters.set_weight(a, most - 2)
+  expect letters.set_weight(b, each(3, most)) fails :total_overflow
+  expect letters.set_weight(b, each(-1, Int.min_value())) fails :negative_weight
+  expect letters.total() == most and letters.weight(b) == 2
+}
+
+test "a handle from a larger urn finds nothing" {
+  var letters = Urn<Text>.new(), larger = Urn<Text>.new()
+  stranger = larger.add("a", 1)
+  expect not letters.has(stranger)
+  expect letters.get(stranger) is none and letters.weight(stranger) is none
+  expect letters.set_weight(stranger, 1) fails :no_such_item
+}
+
 expect "{Refusal.total_overflow}" == "the total weight can't be more than 9223372036854775807"
