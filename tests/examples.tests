@@ -95,4 +95,62 @@ test "a handle from a larger urn finds nothing" {
   expect letters.set_weight(stranger, 1) fails :no_such_item
 }
 
+test "a draw without replacement removes the whole item" {
+  var letters = Urn<Text>.new()
+  _ = letters.add("a", 2)
+  b = letters.add("b", 3)
+  _ = letters.add("c", 1)
+  drawn = letters.draw_and_remove(each(2..5))
+  expect drawn.item == "b" and drawn.weight == 3 and drawn.handle == b
+  expect winners(letters) == "aac" and letters.size() == 2 and not letters.has(b)
+  expect letters.draw_and_remove(each(-1, 3)) fails :ticket_out_of_range
+  expect winners(letters) == "aac"
+}
+
+test "an item that weighs zero is left behind, and can be removed by its handle" {
+  var letters = Urn<Text>.new()
+  a = letters.add("a", 0)
+  _ = letters.add("b", 1)
+  expect letters.draw_and_remove(0).item == "b"
+  expect letters.draw_and_remove(0) fails :no_weight_left
+  expect letters.remove(a)?.item == "a" and letters.size() == 0
+}
+
+test "an old handle doesn't reach the item that takes its slot" {
+  var letters = Urn<Text>.new()
+  a = letters.add("a", 1)
+  _ = letters.remove(a)
+  _ = letters.add("b", 2)
+  expect letters.get(a) is none and letters.weight(a) is none and letters.remove(a) is none
+  expect letters.set_weight(a, 5) fails :no_such_item
+  expect winners(letters) == "bb"
+}
+
+test "a new item takes the slot that was freed last" {
+  var letters = Urn<Text>.new()
+  a = letters.add("a", 1)
+  _ = letters.add("b", 1)
+  c = letters.add("c", 1)
+  _ = letters.remove(a)
+  _ = letters.remove(c)
+  for letter in ["x", "y", "z"] { _ = letters.add(letter, 1) }
+  expect winners(letters) == "ybxz"
+}
+
+test "every item can be reweighted in one loop" {
+  var letters = Urn<Text>.new()
+  for letter in ["a", "b"] { _ = letters.add(letter, 1) }
+  for handle in letters.entries().map(entry => entry.handle) { letters.set_weight(handle, 2) }
+  expect winners(letters) == "aabb"
+}
+
+unique type Prize { name: Text }
+
+test "an item needn't be one that can be copied" {
+  var prizes = Urn<Prize>.new()
+  _ = prizes.add(Prize { name: "bicycle" }, 1)
+  expect prizes.draw(0).item.name == "bicycle" and prizes.entries().size == 1
+  expect prizes.draw_and_remove(0).item.name == "bicycle"
+}
+
 expect "{Refusal.total_overflow}" == "the total weight can't be more than 9223372036854775807"

@@ -1,0 +1,9 @@
+test "a steady turnover of items needs no more slots" {
+  var numbers = Urn<Int>.new()
+  for n in 0..1000 {
+    _ = numbers.add(n, 1)
+    if numbers.size() == 3 { _ = numbers.draw_and_remove(n % 3) }
+  }
+
+  expect numbers.slots.size == 3 and numbers.tree.weights.size == 3
+}
