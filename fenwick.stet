@@ -3,26 +3,64 @@
 // Node i holds the sum of the weights from span_start(i) through i. No node is more than the total,
 // so while the total fits in an Int, nothing here can overflow.
 
-pub type Tree { pub readonly weights: List<Int>, pub readonly total: Int, nodes: List<Int> }
+must not panic
 
-pub fn Tree.new() -> Tree { Tree { weights: [], total: 0, nodes: [] } }
+part proofs/fenwick
+
+pub type Tree { pub readonly weights: List<Int>, pub readonly total: Int, nodes: List<Int> }
+  claim every weight in @weights { weight >= 0 }
+  claim @total == @weights.sum()
+  claim @nodes.size == @weights.size
+  claim every node in 0..@nodes.size { @nodes[node] == span_sum(@weights, node) }
+
+// The sum of the weights before an index, which is the first ticket that falls there.
+pub spec fn sum_before(weights: [Int], at: Int) -> Int {
+  if 0 <= at <= weights.size { weights[..at].sum() } else { 0 }
+}
+
+spec fn span_sum(weights: [Int], node: Size) -> Int {
+  sum_before(weights, node + 1) - sum_before(weights, span_start(node))
+}
+
+pub fn Tree.new() -> Tree {
+  claim result.weights.is_empty()
+
+  Tree { weights: [], total: 0, nodes: [] }
+}
 
 // The first weight that a node covers. This clears the trailing ones of its index.
-fn span_start(node: Size) -> Int { node & (node + 1) }
+fn span_start(node: Size) -> Int {
+  claim 0 <= result <= node
+
+  node & (node + 1)
+}
 
 // The next node that covers all that this one does. This sets the lowest zero of its index.
-fn parent(node: Size) -> Int { node | (node + 1) }
+fn parent(node: Size) -> Int {
+  claim result > node
+
+  node | (node + 1)
+}
 
 // Appends a weight of zero.
 pub fn Tree.grow(edit self) {
+  claim @weights == old @weights + [0]
+
   // The new node's children cover the rest of its span, end to end. On average it has one.
   node = @nodes.size
   var sum = 0, from = node
   while from > span_start(node) {
+    invariant span_start(node) <= from <= node
+    invariant sum == sum_before(@weights, node) - sum_before(@weights, from)
+    decreases from
+
+    proof spans_nest(node, from - 1)
+    proof sums_rise(@weights, span_start(from - 1), node)
     sum += @nodes[from - 1]
     from = span_start(from - 1)
   }
 
+  proof zero_changes_no_sum(@weights)
   @nodes.push(sum)
   @weights.push(0)
 }
@@ -30,12 +68,27 @@ pub fn Tree.grow(edit self) {
 pub fn Tree.set(edit self, at: Size, weight: Int) {
   require at < @weights.size
   require 0 <= weight <= Int.max_value() - (@total - @weights[at])
+  claim @weights == (old @weights).with_item_at(at, weight)
 
+  proof change_shifts_sums(@weights, at, weight)
   change = weight - @weights[at]
   @weights[at] = weight
   @total += change
   var node: Int = at
   while node < @nodes.size {
+    invariant at <= node
+    invariant node >= @nodes.size or span_start(node) <= at
+    invariant @nodes.size == @weights.size
+    invariant every i in 0..@nodes.size {
+      @nodes[i] == if i < node { span_sum(@weights, i) } else { span_sum(old @weights, i) }
+    }
+
+    proof parent_covers(node)
+    prove every i in node + 1..min(parent(node), @nodes.size) { span_start(i) > node } by {
+      parent_is_next(node, i)
+    }
+
+    proof sums_rise(@weights, span_start(node), node + 1)
     @nodes[node] += change
     node = parent(node)
   }
@@ -44,10 +97,18 @@ pub fn Tree.set(edit self, at: Size, weight: Int) {
 // Returns the index of the weight that a ticket falls in.
 pub fn Tree.find(self, ticket: Int) -> Size {
   require 0 <= ticket < @total
+  claim result < @weights.size
+  claim sum_before(@weights, result) <= ticket < sum_before(@weights, result + 1)
 
   // Each pass settles one bit of the answer, by skipping the next `span` weights if it can.
   var at = 0, left = ticket, span = 1 << (@nodes.size.bit_width() - 1)
   while span > 0 {
+    invariant 0 <= at <= @nodes.size and 0 <= span <= @nodes.size
+    invariant span == 0 or is_aligned(at, span)
+    invariant 0 <= left and left == ticket - sum_before(@weights, at)
+    invariant ticket < sum_before(@weights, min(at + max(2 * span, 1), @nodes.size))
+
+    proof descent_stays_aligned(at, span)
     node = at + span - 1
     if node < @nodes.size {
       // The next pass reads one of these two, and in a large tree it would wait for memory.
