@@ -5,6 +5,8 @@
 
 pub module
 
+must only panic explicitly
+
 import ./fenwick
 
 // Refers to an item in an urn, and finds nothing once that item is removed. Nothing ties it to one
@@ -42,8 +44,21 @@ type Slot<T: Owned> { generation: Int, item: T? }
 
 // Each slot's weight is in the tree, at the same index. A vacant slot weighs zero.
 pub type Urn<T: Owned> { slots: List<Slot<T>>, vacant: List<Size>, tree: fenwick.Tree }
+  claim @tree.weights.size == @slots.size
+  claim every at, slot in @slots { slot.item is not none or @tree.weights[at] == 0 }
+  // The vacant list has each empty slot once.
+  claim every at in @vacant { at < @slots.size and @slots[at].item is none }
+  claim every j in 0..@vacant.size {
+    every i in 0..j { @vacant[i] != @vacant[j] }
+  }
+  claim @vacant.size == @slots.count(slot => slot.item is none)
 
-pub fn Urn.new() -> Urn<T> { Urn { slots: [], vacant: [], tree: fenwick.Tree.new() } }
+pub fn Urn.new() -> Urn<T> {
+  claim result.total() == 0 and result.size() == 0
+  claim every handle: Handle<T> { not result.has(handle) }
+
+  Urn { slots: [], vacant: [], tree: fenwick.Tree.new() }
+}
 
 // The sum of the weights, which is also the number of tickets.
 pub fn Urn.total(self) -> Int { @tree.total }
@@ -66,6 +81,21 @@ pub fn Urn.weight(self, handle: Handle<T>) -> Int? {
 // Puts an item in the urn, and returns its handle. It takes the slot that was freed last, or else
 // a new one at the end.
 pub fn Urn.add(edit self, take item: T, weight: Int) -> Handle<T> fails Refusal {
+  claim fails == (weight < 0 or (old self).total() + weight > Int.max_value())
+  claim if fails { identical(self, old self) }
+  claim if succeeds {
+    identical(@get(result), some(old item))
+      and @weight(result) == weight
+      and @total() == (old self).total() + weight
+      and @size() == (old self).size() + 1
+  }
+
+  claim if succeeds {
+    not (old self).has(result) and not (old self).is_spent(result)
+  }
+
+  claim if succeeds { @differs_only_at(result, old self) }
+
   check_weight(weight, @total())
   slot = @vacant.pop() else {
     @slots.push(Slot { generation: 0, item: none })
@@ -80,6 +110,13 @@ pub fn Urn.add(edit self, take item: T, weight: Int) -> Handle<T> fails Refusal 
 
 // Takes an item out of the urn, or returns none if it isn't there.
 pub fn Urn.remove(edit self, handle: Handle<T>) -> Removed<T>? {
+  claim (result is not none) == (old self).has(handle)
+  claim if result is some(removed) {
+    removed.handle == handle and @is_without(removed, old self)
+  } else {
+    identical(self, old self)
+  }
+
   weight = try @weight(handle)
   edit slot = @slots[handle.slot]
   item = try slot.item.take()
@@ -91,6 +128,20 @@ pub fn Urn.remove(edit self, handle: Handle<T>) -> Removed<T>? {
 
 // Changes an item's weight. At zero it stays in the urn, but can't be drawn.
 pub fn Urn.set_weight(edit self, handle: Handle<T>, weight: Int) fails Refusal {
+  claim succeeds
+    == ((old self).weight(handle) is some(was)
+      and weight >= 0
+      and (old self).total() - was + weight <= Int.max_value())
+  claim if fails { identical(self, old self) }
+  claim if succeeds {
+    @weight(handle) == weight
+      and identical(@get(handle), (old self).get(handle))
+      and (old self).weight(handle) is some(was)
+      and @total() == (old self).total() - was + weight
+  }
+
+  claim @size() == (old self).size() and @differs_only_at(handle, old self)
+
   current = @weight(handle) else fail :no_such_item
   check_weight(weight, @total() - current)
   @tree.set(handle.slot, weight)
@@ -98,21 +149,55 @@ pub fn Urn.set_weight(edit self, handle: Handle<T>, weight: Int) fails Refusal {
 
 // Draws with replacement: returns the item that a ticket selects, and leaves it in the urn.
 pub fn Urn.draw(self, ticket: Int) -> Entry<T> fails Refusal {
+  claim never panics
+  claim succeeds == (0 <= ticket < @total())
+  claim if succeeds { @holds(result) and result.weight > 0 }
+  claim if succeeds {
+    every handle: Handle<T> { (handle == result.handle) == @owns_ticket(handle, ticket) }
+  }
+
   if @total() == 0 { fail :no_weight_left }
   if not 0 <= ticket < @total() { fail :ticket_out_of_range }
+  proof fenwick.runs_are_apart(@tree.weights)
   @entry_at(@tree.find(ticket)) else panic("a slot that has weight holds an item")
 }
 
 // Draws without replacement: takes out the item that a ticket selects, with all of its weight.
 pub fn Urn.draw_and_remove(edit self, ticket: Int) -> Removed<T> fails Refusal {
+  claim never panics except [Urn.remove]
+  claim succeeds == (0 <= ticket < (old self).total())
+  claim if fails { identical(self, old self) }
+  claim if succeeds {
+    result.handle == (old self).draw(ticket).handle and @is_without(result, old self)
+  }
+
   handle = @draw(ticket).handle
   @remove(handle) else panic("an item that was just drawn is in the urn")
 }
 
 // Lists the items in the order that tickets are dealt to them.
 pub fn Urn.entries(self) -> List<Entry<T>> {
+  claim result.size == @size() and result.sum(entry => entry.weight) == @total()
+  claim every handle: Handle<T> {
+    @has(handle) == any entry in result { entry.handle == handle }
+  }
+
+  claim every at, entry in result {
+    @holds(entry) and @first_ticket(entry.handle) == result[..at].sum(earlier => earlier.weight)
+  }
+
   var entries = List<Entry<T>>()
   for slot in 0..@slots.size {
+    invariant entries.size == slot - @slots[..slot].count(each => each.item is none)
+    invariant entries.sum(entry => entry.weight) == fenwick.sum_before(@tree.weights, slot)
+    invariant every at in 0..slot {
+      @slots[at].item is none or any entry in entries { entry.handle.slot == at }
+    }
+
+    invariant every at, entry in entries {
+      @holds(entry) and @first_ticket(entry.handle) == entries[..at].sum(earlier => earlier.weight)
+    }
+
     if @entry_at(slot) is some(entry) { entries.push(entry) }
   }
 
@@ -120,12 +205,58 @@ pub fn Urn.entries(self) -> List<Entry<T>> {
 }
 
 fn Urn.entry_at(self, slot: Size) -> Entry<T>? {
+  require slot < @slots.size
+
   handle = Handle<T> { slot, generation: @slots[slot].generation }
   Entry { handle, item: try @slots[slot].item, weight: @tree.weights[slot] }
 }
 
 // Refuses a weight that can't stand beside the other items, which weigh `others` in all.
 fn check_weight(weight: Int, others: Int) fails Refusal {
+  require others >= 0
+
   if weight < 0 { fail :negative_weight }
   if weight > Int.max_value() - others { fail :total_overflow }
+}
+
+// The claims above are written in these terms, which are never compiled.
+
+pub spec fn Urn.holds(self, entry: Entry<T>) -> Bool {
+  identical(@get(entry.handle), some(entry.item)) and @weight(entry.handle) == entry.weight
+}
+
+// An item's tickets are one run, which starts at the sum of the weights in the slots before it.
+pub spec fn Urn.first_ticket(self, handle: Handle<T>) -> Int {
+  fenwick.sum_before(@tree.weights, handle.slot)
+}
+
+pub spec fn Urn.owns_ticket(self, handle: Handle<T>, ticket: Int) -> Bool {
+  @weight(handle) is some(weight) and 0 <= ticket - @first_ticket(handle) < weight
+}
+
+// Whether a handle's slot has moved on to a later generation.
+pub spec fn Urn.is_spent(self, handle: Handle<T>) -> Bool {
+  handle.slot < @slots.size and handle.generation < @slots[handle.slot].generation
+}
+
+// Every other handle finds the item and the weight that it did before, and none that was spent has
+// come back into use.
+pub spec fn Urn.differs_only_at(self, changed: Handle<T>, before: Urn<T>) -> Bool {
+  every handle: Handle<T> {
+    (handle == changed
+        or (identical(@get(handle), before.get(handle))
+          and @weight(handle) == before.weight(handle)))
+      and (@is_spent(handle) or not before.is_spent(handle))
+  }
+}
+
+// This urn is `before`, with just that item and its weight taken out.
+pub spec fn Urn.is_without(self, removed: Removed<T>, before: Urn<T>) -> Bool {
+  identical(before.get(removed.handle), some(removed.item))
+    and before.weight(removed.handle) == removed.weight
+    and not @has(removed.handle)
+    and @is_spent(removed.handle)
+    and @total() == before.total() - removed.weight
+    and @size() == before.size() - 1
+    and @differs_only_at(removed.handle, before)
 }

@@ -35,6 +35,16 @@ pub proof fn sums_rise(weights: [Int], low: Int, high: Int) {
   claim 0 <= sum_before(weights, low) <= sum_before(weights, high) <= weights.sum()
 }
 
+// Each weight's run of tickets ends before any later one starts.
+pub proof fn runs_are_apart(weights: [Int]) {
+  require every weight in weights { weight >= 0 }
+  claim every later in 0..=weights.size {
+    every at in 0..later {
+      sum_before(weights, at) + weights[at] <= sum_before(weights, later)
+    }
+  }
+}
+
 proof fn zero_changes_no_sum(weights: [Int]) {
   claim every end in 0..=weights.size { sum_before(weights + [0], end) == sum_before(weights, end) }
   claim sum_before(weights + [0], weights.size + 1) == sum_before(weights, weights.size)
