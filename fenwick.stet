@@ -7,6 +7,8 @@ must not panic
 
 part proofs/fenwick
 
+import cost
+
 pub type Tree { pub readonly weights: List<Int>, pub readonly total: Int, nodes: List<Int> }
   claim every weight in @weights { weight >= 0 }
   claim @total == @weights.sum()
@@ -69,6 +71,7 @@ pub fn Tree.set(edit self, at: Size, weight: Int) {
   require at < @weights.size
   require 0 <= weight <= Int.max_value() - (@total - @weights[at])
   claim @weights == (old @weights).with_item_at(at, weight)
+  claim cost.steps() <= @weights.size.bit_width()
 
   proof change_shifts_sums(@weights, at, weight)
   change = weight - @weights[at]
@@ -77,6 +80,8 @@ pub fn Tree.set(edit self, at: Size, weight: Int) {
   var node: Int = at
   while node < @nodes.size {
     invariant at <= node
+    invariant cost.steps() <= @nodes.size.bit_width()
+      and (node >= @nodes.size or cost.steps() <= level(node))
     invariant node >= @nodes.size or span_start(node) <= at
     invariant @nodes.size == @weights.size
     invariant every i in 0..@nodes.size {
@@ -84,6 +89,7 @@ pub fn Tree.set(edit self, at: Size, weight: Int) {
     }
 
     proof parent_covers(node)
+    proof parent_is_higher(node, @nodes.size)
     prove every i in node + 1..min(parent(node), @nodes.size) { span_start(i) > node } by {
       parent_is_next(node, i)
     }
@@ -99,12 +105,14 @@ pub fn Tree.find(self, ticket: Int) -> Size {
   require 0 <= ticket < @total
   claim result < @weights.size
   claim sum_before(@weights, result) <= ticket < sum_before(@weights, result + 1)
+  claim cost.steps() <= @weights.size.bit_width()
 
   // Each pass settles one bit of the answer, by skipping the next `span` weights if it can.
   var at = 0, left = ticket, span = 1 << (@nodes.size.bit_width() - 1)
   while span > 0 {
     invariant 0 <= at <= @nodes.size and 0 <= span <= @nodes.size
     invariant span == 0 or is_aligned(at, span)
+    invariant cost.steps() + span.bit_width() <= @nodes.size.bit_width()
     invariant 0 <= left and left == ticket - sum_before(@weights, at)
     invariant ticket < sum_before(@weights, min(at + max(2 * span, 1), @nodes.size))
 

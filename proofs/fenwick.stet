@@ -18,6 +18,15 @@ proof fn parent_is_next(node: Size, between: Size) {
   claim span_start(between) > node by bits
 }
 
+// A node at level k covers 2^k weights.
+spec fn level(node: Size) -> Int { (node + 1).trailing_zeros() }
+
+proof fn parent_is_higher(node: Size, size: Size) {
+  require node < size
+  claim level(node) < size.bit_width() by bits
+  claim parent(node) >= size or level(node) < level(parent(node)) by bits
+}
+
 // `span` is a power of two, and `at` is a multiple of twice that.
 spec fn is_aligned(at: Size, span: Size) -> Bool {
   span > 0 and (span & (span - 1)) == 0 and (at & (2 * span - 1)) == 0
