@@ -56,8 +56,6 @@ pub fn Tree.grow(edit self) {
     invariant sum == sum_before(@weights, node) - sum_before(@weights, from)
     decreases from
 
-    proof spans_nest(node, from - 1)
-    proof sums_rise(@weights, span_start(from - 1), node)
     sum += @nodes[from - 1]
     from = span_start(from - 1)
   }
@@ -73,7 +71,6 @@ pub fn Tree.set(edit self, at: Size, weight: Int) {
   claim @weights == (old @weights).with_item_at(at, weight)
   claim cost.steps() <= @weights.size.bit_width()
 
-  proof change_shifts_sums(@weights, at, weight)
   change = weight - @weights[at]
   @weights[at] = weight
   @total += change
@@ -83,7 +80,8 @@ pub fn Tree.set(edit self, at: Size, weight: Int) {
     invariant cost.steps() <= @nodes.size.bit_width()
       and (node >= @nodes.size or cost.steps() <= level(node))
     invariant node >= @nodes.size or span_start(node) <= at
-    invariant @nodes.size == @weights.size
+
+    // The nodes before this one are up to date, and the rest are as they were.
     invariant every i in 0..@nodes.size {
       @nodes[i] == if i < node { span_sum(@weights, i) } else { span_sum(old @weights, i) }
     }
@@ -94,7 +92,6 @@ pub fn Tree.set(edit self, at: Size, weight: Int) {
       parent_is_next(node, i)
     }
 
-    proof sums_rise(@weights, span_start(node), node + 1)
     @nodes[node] += change
     node = parent(node)
   }
@@ -110,9 +107,10 @@ pub fn Tree.find(self, ticket: Int) -> Size {
   // Each pass settles one bit of the answer, by skipping the next `span` weights if it can.
   var at = 0, left = ticket, span = 1 << (@nodes.size.bit_width() - 1)
   while span > 0 {
-    invariant 0 <= at <= @nodes.size and 0 <= span <= @nodes.size
     invariant span == 0 or is_aligned(at, span)
     invariant cost.steps() + span.bit_width() <= @nodes.size.bit_width()
+
+    // The ticket falls in the 2 * span weights that start at `at`, or at the end in just that one.
     invariant 0 <= left and left == ticket - sum_before(@weights, at)
     invariant ticket < sum_before(@weights, min(at + max(2 * span, 1), @nodes.size))
 

@@ -161,7 +161,6 @@ pub fn Urn.draw(self, ticket: Int) -> Entry<T> fails Refusal {
 
   if @total() == 0 { fail :no_weight_left }
   if not 0 <= ticket < @total() { fail :ticket_out_of_range }
-  proof fenwick.runs_are_apart(@tree.weights)
   @entry_at(@tree.find(ticket)) else panic("a slot that has weight holds an item")
 }
 

@@ -1,12 +1,6 @@
 // Lemmas about the bits of a node's index, and about sums of weights.
 part of fenwick
 
-// A node inside another's span covers nothing outside it.
-proof fn spans_nest(node: Size, inner: Size) {
-  require span_start(node) <= inner <= node
-  claim span_start(node) <= span_start(inner) by bits
-}
-
 proof fn parent_covers(node: Size) {
   require parent(node) <= 1 << 56
   claim span_start(parent(node)) <= span_start(node) by bits
@@ -39,30 +33,7 @@ proof fn descent_stays_aligned(at: Size, span: Size) {
   claim span == 1 or (is_aligned(at, span >> 1) and is_aligned(at + span, span >> 1)) by bits
 }
 
-pub proof fn sums_rise(weights: [Int], low: Int, high: Int) {
-  require 0 <= low <= high <= weights.size, every weight in weights { weight >= 0 }
-  claim 0 <= sum_before(weights, low) <= sum_before(weights, high) <= weights.sum()
-}
-
-// Each weight's run of tickets ends before any later one starts.
-pub proof fn runs_are_apart(weights: [Int]) {
-  require every weight in weights { weight >= 0 }
-  claim every later in 0..=weights.size {
-    every at in 0..later {
-      sum_before(weights, at) + weights[at] <= sum_before(weights, later)
-    }
-  }
-}
-
 proof fn zero_changes_no_sum(weights: [Int]) {
   claim every end in 0..=weights.size { sum_before(weights + [0], end) == sum_before(weights, end) }
   claim sum_before(weights + [0], weights.size + 1) == sum_before(weights, weights.size)
-}
-
-proof fn change_shifts_sums(weights: [Int], at: Int, weight: Int) {
-  require 0 <= at < weights.size
-  claim every end in 0..=weights.size {
-    sum_before(weights.with_item_at(at, weight), end)
-      == sum_before(weights, end) + if at < end { weight - weights[at] } else { 0 }
-  }
 }
