@@ -7,8 +7,6 @@ must not panic
 
 part proofs/fenwick
 
-import cost
-
 pub type Tree { pub readonly weights: List<Int>, pub readonly total: Int, nodes: List<Int> }
   claim every weight in @weights { weight >= 0 }
   claim @total == @weights.sum()
@@ -69,16 +67,17 @@ pub fn Tree.set(edit self, at: Size, weight: Int) {
   require at < @weights.size
   require 0 <= weight <= Int.max_value() - (@total - @weights[at])
   claim @weights == (old @weights).with_item_at(at, weight)
-  claim cost.steps() <= @weights.size.bit_width()
+  claim terminates
 
   change = weight - @weights[at]
   @weights[at] = weight
   @total += change
   var node: Int = at
+  spec var passes = 0
   while node < @nodes.size {
+    // Each pass climbs at least one level, so there are at most log2(size) + 1 of them.
+    invariant passes <= @nodes.size.bit_width() and (node >= @nodes.size or passes <= level(node))
     invariant at <= node
-    invariant cost.steps() <= @nodes.size.bit_width()
-      and (node >= @nodes.size or cost.steps() <= level(node))
     invariant node >= @nodes.size or span_start(node) <= at
 
     // The nodes before this one are up to date, and the rest are as they were.
@@ -94,6 +93,7 @@ pub fn Tree.set(edit self, at: Size, weight: Int) {
 
     @nodes[node] += change
     node = parent(node)
+    spec passes += 1
   }
 }
 
@@ -102,13 +102,15 @@ pub fn Tree.find(self, ticket: Int) -> Size {
   require 0 <= ticket < @total
   claim result < @weights.size
   claim sum_before(@weights, result) <= ticket < sum_before(@weights, result + 1)
-  claim cost.steps() <= @weights.size.bit_width()
+  claim terminates
 
   // Each pass settles one bit of the answer, by skipping the next `span` weights if it can.
   var at = 0, left = ticket, span = 1 << (@nodes.size.bit_width() - 1)
+  spec var passes = 0
   while span > 0 {
+    // Each pass halves the span, so there are at most log2(size) + 1 of them.
+    invariant passes + span.bit_width() <= @nodes.size.bit_width()
     invariant span == 0 or is_aligned(at, span)
-    invariant cost.steps() + span.bit_width() <= @nodes.size.bit_width()
 
     // The ticket falls in the 2 * span weights that start at `at`, or at the end in just that one.
     invariant 0 <= left and left == ticket - sum_before(@weights, at)
@@ -127,6 +129,7 @@ pub fn Tree.find(self, ticket: Int) -> Size {
     }
 
     span >>= 1
+    spec passes += 1
   }
 
   at

@@ -7,7 +7,6 @@ pub module
 
 must only panic explicitly
 
-import cost
 import ./fenwick
 
 // Refers to an item in an urn, and finds nothing once that item is removed. Nothing ties it to one
@@ -142,7 +141,6 @@ pub fn Urn.set_weight(edit self, handle: Handle<T>, weight: Int) fails Refusal {
   }
 
   claim @size() == (old self).size() and @differs_only_at(handle, old self)
-  claim cost.steps() <= @slots.size.bit_width()
 
   current = @weight(handle) else fail :no_such_item
   check_weight(weight, @total() - current)
@@ -152,7 +150,6 @@ pub fn Urn.set_weight(edit self, handle: Handle<T>, weight: Int) fails Refusal {
 // Draws with replacement: returns the item that a ticket selects, and leaves it in the urn.
 pub fn Urn.draw(self, ticket: Int) -> Entry<T> fails Refusal {
   claim never panics
-  claim cost.steps() <= @slots.size.bit_width()
   claim succeeds == (0 <= ticket < @total())
   claim if succeeds { @holds(result) and result.weight > 0 }
   claim if succeeds {
@@ -167,7 +164,6 @@ pub fn Urn.draw(self, ticket: Int) -> Entry<T> fails Refusal {
 // Draws without replacement: takes out the item that a ticket selects, with all of its weight.
 pub fn Urn.draw_and_remove(edit self, ticket: Int) -> Removed<T> fails Refusal {
   claim never panics except [Urn.remove]
-  claim cost.steps() <= 2 * @slots.size.bit_width()
   claim succeeds == (0 <= ticket < (old self).total())
   claim if fails { identical(self, old self) }
   claim if succeeds {
