@@ -1,2 +1,78 @@
 # urn
-A Stet package: an urn that draws items in exact proportion to their integer weights.
+A Stet package: an urn that draws items in exact proportion to their integer weights, with or without replacement, while the weights keep changing. Items can be of any type that owns its data. A Fenwick tree makes drawing and reweighting logarithmic.
+
+Add this folder to your program with `stet add PATH/TO/urn local/urn`, and then:
+
+```stet
+import local/urn { Urn }
+
+fn main() {
+  var songs = Urn<Text>.new()
+  _ = songs.add("Anthem", 10)
+  ballad = songs.add("Ballad", 1)
+  songs.set_weight(ballad, 5)
+
+  // With replacement. This is Anthem two times in three.
+  Console.print("Try {songs.draw(Random.below(songs.total())).item}")
+
+  // Without replacement, until no weight is left.
+  while songs.total() > 0 {
+    Console.print(songs.draw_and_remove(Random.below(songs.total())).item)
+  }
+}
+```
+
+demo/main.stet has a biased shuffle and a chemical simulation. To run it: `stet build demo/main.stet -o tmp/demo && tmp/demo`.
+
+## Calls
+| Call | What it does |
+|-|-|
+| `Urn<T>.new()` | Makes an empty urn. |
+| `add(item, weight)` | Puts an item in, and returns its handle. |
+| `set_weight(handle, weight)` | Changes an item's weight. At zero it stays in the urn, but is never drawn. |
+| `draw(ticket)` | Returns the selected `item`, with its `handle` and `weight`, and leaves it in. The item is borrowed, so read it before you change the urn. |
+| `draw_and_remove(ticket)` | Selects the same item, and takes it out with all of its weight. |
+| `remove(handle)` | Takes an item out, or returns none if it isn't there. |
+| `get(handle)`, `weight(handle)`, `has(handle)` | Look an item up. You can edit what `get` returns. |
+| `total()`, `size()` | The sum of the weights, and the number of items. |
+| `entries()` | Lists each item with its handle and weight, in the order that tickets are dealt. |
+
+**Tickets.** Each draw takes a uniform random integer from 0 to `total() - 1`. `Random.below(total)` gives one without bias, and so does `rng.below(total)` from `import random`, for a seeded run. Don't use `bits % total`, which favours the first items.
+
+**Handles.** A handle finds nothing once its item is removed, even after the slot is reused. Use it only with the urn that it came from, or a later copy: in another urn it may find some other item.
+
+**Order.** Tickets are dealt slot by slot. A new item takes the slot that was freed last, or else a new one at the end, so the same calls and tickets always give the same draws. The urn keeps as many slots as the most items that it has held at once.
+
+**Refusals.** A refused call fails with a `Refusal`, and leaves the urn as it was.
+
+| Refusal | When |
+|-|-|
+| `:no_weight_left` | A draw when the total is zero |
+| `:ticket_out_of_range` | A ticket that's negative, or isn't below the total |
+| `:negative_weight` | A weight below zero |
+| `:total_overflow` | A change that would take the total past 2^63 - 1 |
+| `:no_such_item` | `set_weight` for an item that isn't in the urn |
+
+## Speed
+Nanoseconds a call on one machine, with random tickets and handles, from bench/main.stet:
+
+| Items | `draw` | `set_weight` | `draw_and_remove` |
+|-:|-:|-:|-:|
+| 1,000 | 20 | 20 | 50 |
+| 100,000 | 60 | 40 | 110 |
+| 10,000,000 | 400 | 170 | 780 |
+
+Filling a large urn takes about 20 ns an item.
+
+## What's proved
+- Across all tickets, each item is drawn exactly as many times as it weighs, so one that weighs zero never is.
+- Every draw agrees with walking through `entries()` and subtracting weights from the ticket. `entries()` lists just the items in the urn, and their weights add up to `total()`.
+- A draw is refused exactly when its ticket is out of range, as every ticket is when no weight is left. A change is refused exactly when its weight is negative, it would overflow the total, or its item isn't there. A refusal changes nothing.
+- Adding, reweighting or removing an item does that, and leaves every other item and its weight as they were.
+- An item that's drawn without replacement leaves with all of its weight, and its handle finds nothing, whatever is added, reweighted or removed later.
+- With n slots, finding a ticket in the tree or changing a weight in it takes at most log2(n) + 1 passes of a loop.
+- No index is out of range, and no sum of weights overflows.
+
+The claims are in urn.stet and fenwick.stet. The rules that span several calls are in proved.stet, where they're checked for an urn of Text. The rest are checked for Int too.
+
+**Only tested,** by examples and against a plain list: which `Refusal` a refused call gives, the order and reuse of slots, and edits made through `get`. The time that a whole call takes is only measured. Nothing can check that your tickets are uniform.
