@@ -14,6 +14,10 @@ None.
 5. An item that I draw without replacement is gone, with all of its weight, and its handle never
    reaches another item.
 6. Drawing and reweighting take logarithmic time.
+7. Every call that gives me an item's handle gives one equal to the handle that I got when I added
+   it, and to no other item's from that urn, past or present.
+8. Whatever the package's examples and tests show a user doing works in a separate program that
+   imports it.
 
 ## Other rules
 - If several refusals apply, `:no_weight_left` comes before `:ticket_out_of_range`, and

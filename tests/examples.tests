@@ -1,4 +1,4 @@
-// These see only what a user of the package sees.
+// The calls, as a user makes them. test/importer.sh also runs this folder in a separate program.
 import urn { Refusal, Urn }
 
 const most = Int.max_value()
