@@ -1,7 +1,10 @@
 # Notes
 
 ## Open questions
-None.
+- If an urn is copied, and then an item is added to each of the two, should their handles differ?
+  Today they may be equal. I take "an urn and a later copy" to mean a copy that was made after the
+  handle was given out. Two copies are the same value, so to tell their adds apart, `add` would need
+  something from outside, such as random numbers, or copies would need a call that renames them.
 
 ## Rules that must always hold
 1. Of all the tickets below the total, an item wins exactly as many as it weighs, so an item that

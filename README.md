@@ -41,6 +41,8 @@ demo/main.stet has a biased shuffle and a chemical simulation. To run it: `stet 
 
 **Handles.** A handle finds nothing once its item is removed, even after the slot is reused. Use it only with the urn that it came from, or a later copy: in another urn it may find some other item.
 
+Two handles from one urn are equal exactly when they came from the same `add`, even after the item is reweighted or removed, or its slot is reused. So `urn.draw(ticket).handle == ballad` says which item was drawn, and handles can be keys of a `Map` or members of a `Set`, whatever the type of item. A copy of an urn keeps the handles that were given out before it was made. After that the two urns go their own ways, and an `add` to each may return equal handles, as it may in two unrelated urns.
+
 **Order.** Tickets are dealt slot by slot. A new item takes the slot that was freed last, or else a new one at the end, so the same calls and tickets always give the same draws. The urn keeps as many slots as the most items that it has held at once.
 
 **Refusals.** A refused call fails with a `Refusal`, and leaves the urn as it was.

@@ -13,6 +13,10 @@ import ./fenwick
 // urn, so use it only with the urn that it came from, or with a copy that was made later.
 pub type Handle<T> { slot: Size, generation: Int }
 
+// Users can compare handles and use them as keys, whatever T is. An urn never gives out the same
+// slot and generation twice, so two of its handles are equal only if they came from the same `add`.
+Handle is Equal
+
 // An item in an urn. It borrows the item, and doesn't copy it.
 pub data Entry<T: Owned> { handle: Handle<T>, item: read T, weight: Int }
 
