@@ -25,3 +25,31 @@ done
 
 stet test
 stet run
+
+# A user can't make up a handle, or alter one.
+check_line() {
+  cat > src/main.stet <<END
+import local/urn
+
+fn main() {
+  var numbers = urn.Urn<Int>.new()
+  var handle = numbers.add(1, 1)
+  $1
+  _ = numbers.has(handle)
+}
+END
+  stet check src/main.stet
+}
+
+check_line 'handle = numbers.add(2, 1)'
+for misuse in \
+  'handle = urn.Handle<Int> { slot: 0, generation: 0 }' \
+  'handle = urn.Handle<Int> { ..handle, slot: 1 }' \
+  'handle.slot = 1' \
+  'handle.generation += 1'
+do
+  if ! check_line "$misuse" 2>&1 | grep -q 'error: private-field'; then
+    echo "This wasn't refused for using a private field: $misuse"
+    exit 1
+  fi
+done
