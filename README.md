@@ -72,9 +72,10 @@ Filling a large urn takes about 20 ns an item.
 - A draw is refused exactly when its ticket is out of range, as every ticket is when no weight is left. A change is refused exactly when its weight is negative, it would overflow the total, or its item isn't there. A refusal changes nothing.
 - Adding, reweighting or removing an item does that, and leaves every other item and its weight as they were.
 - An item that's drawn without replacement leaves with all of its weight, and its handle finds nothing, whatever is added, reweighted or removed later.
+- Two adds to an urn never return equal handles, whatever is added, reweighted or removed between them.
 - With n slots, finding a ticket in the tree or changing a weight in it takes at most log2(n) + 1 passes of a loop.
 - No index is out of range, and no sum of weights overflows.
 
 The claims are in urn.stet and fenwick.stet. The rules that span several calls are in proved.stet, where they're checked for an urn of Text. The rest are checked for Int too.
 
-**Only tested,** by examples and against a plain list: which `Refusal` a refused call gives, the order and reuse of slots, and edits made through `get`. The time that a whole call takes is only measured. Nothing can check that your tickets are uniform.
+**Only tested,** by examples and against a plain list: which `Refusal` a refused call gives, the order and reuse of slots, edits made through `get`, and handles as keys of maps and sets. test/importer.sh runs the tests in tests/ and the examples in a separate program that imports the package, and checks that such a program can't make up a handle or alter one. The time that a whole call takes is only measured. Nothing can check that your tickets are uniform.

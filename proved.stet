@@ -56,6 +56,25 @@ pub fn draw_then_change(edit letters: Urn<Text>, ticket: Int, changes: [Change])
   handle
 }
 
+// Two adds never return equal handles, even for equal items, whatever happens between them.
+pub fn add_twice(
+  edit letters: Urn<Text>,
+  first: (Text, Int),
+  between: [Change],
+  second: (Text, Int),
+) -> (Handle<Text>, Handle<Text>) {
+  claim if succeeds { result.0 != result.1 }
+
+  handle = letters.add(first.0, first.1)
+  for change in between {
+    invariant letters.has(handle) or letters.is_spent(handle)
+
+    apply(edit letters, change) catch _ {}
+  }
+
+  (handle, letters.add(second.0, second.1))
+}
+
 fn apply(edit letters: Urn<Text>, change: Change) {
   match change {
     :add(item, weight) => _ = letters.add(item, weight)
