@@ -1,3 +1,5 @@
+import random
+
 fn tree_of(weights: [Int]) -> Tree {
   var tree = Tree.new()
   for at, weight in weights {
@@ -49,4 +51,90 @@ test "a total of the largest Int doesn't overflow a node" {
   tree.set(0, 0)
   tree.set(2, most)
   expect tree.find(0) == 2 and tree.find(most - 1) == 2
+}
+
+// The textbook tree, with a node for each weight. Node i holds the sum of the weights from
+// `i & (i + 1)` through i.
+type PlainTree { weights: List<Int> = [], nodes: List<Int> = [], total: Int = 0 }
+
+fn PlainTree.push(edit self, weight: Int) {
+  node = @nodes.size
+  var sum = weight, from = node
+  while from > (node & (node + 1)) {
+    sum += @nodes[from - 1]
+    from &= from - 1
+  }
+
+  @nodes.push(sum)
+  @weights.push(weight)
+  @total += weight
+}
+
+fn PlainTree.set(edit self, at: Int, weight: Int) {
+  change = weight - @weights[at]
+  @weights[at] = weight
+  @total += change
+  var node = at
+  while node < @nodes.size {
+    @nodes[node] += change
+    node |= node + 1
+  }
+}
+
+fn PlainTree.find(self, ticket: Int) -> Int {
+  var at = 0, left = ticket, span = 1 << (@nodes.size.bit_width() - 1)
+  while span > 0 {
+    if @nodes.get(at + span - 1) is some(sum) and sum <= left {
+      left -= sum
+      at += span
+    }
+
+    span >>= 1
+  }
+
+  at
+}
+
+// Most are small, so that tickets often land on an edge. `rarity` says how seldom one is large, and
+// those are at or just below a power of two.
+fn any_weight(edit rng: random.Rng, room: Int, rarity: Int) -> Int {
+  weight = if rng.below(rarity) == 0 { (1 << rng.below(63)) - rng.below(2) } else { rng.below(3) }
+  min(weight, room)
+}
+
+// Grows both trees, and after each new weight changes one and tries some tickets.
+fn expect_same_as_plain(size: Int, rarity: Int, seed: Int) {
+  var tree = Tree.new(), plain = PlainTree {}, rng = random.new(seed)
+  for last in 0..size {
+    added = any_weight(edit rng, Int.max_value() - plain.total, rarity)
+    tree.grow()
+    tree.set(last, added)
+    plain.push(added)
+
+    at = rng.below(last + 1)
+    weight = any_weight(edit rng, Int.max_value() - (plain.total - plain.weights[at]), rarity)
+    tree.set(at, weight)
+    plain.set(at, weight)
+    expect tree.total == plain.total
+    if plain.total == 0 { continue }
+    for ticket in [0, rng.below(plain.total), plain.total - 1] {
+      expect tree.find(ticket) == plain.find(ticket)
+    }
+  }
+
+  // The first and last ticket of each weight.
+  var start = 0
+  for at, weight in plain.weights {
+    if weight == 0 { continue }
+    expect tree.find(start) == at and tree.find(start + weight - 1) == at
+    start += weight
+  }
+}
+
+test "the tree agrees with the textbook one" (size: u8, rarity: u8, seed: Int) {
+  expect_same_as_plain(2 * Int(size), Int(rarity) + 1, seed)
+}
+
+test "a deep tree agrees with the textbook one, whether large weights are common or not" {
+  expect_same_as_plain(17_000, each(1, 100, Int.max_value()), seed: 1)
 }
