@@ -1,136 +1,206 @@
 // A list of weights with a Fenwick tree over it, which finds the weight that a ticket falls in.
 //
-// Node i holds the sum of the weights from span_start(i) through i. No node is more than the total,
-// so while the total fits in an Int, nothing here can overflow.
+// The weights are kept in blocks of 32, and the tree is over the blocks' sums. Node i holds the sum
+// of the blocks from span_start(i) through i.
+//
+// The nodes are stored by level, in rows of eight, which is one cache line. A row on level 0 has
+// the nodes for eight blocks in a run, a row on level 1 has those for eight such runs, and so on up
+// to a level with one row. So a search settles three bits of its answer in each row that it reads,
+// and a change is one vector addition on each level. A row's last node, which covers all of it, is
+// only there to fill the vector.
 
 must not panic
 
-part proofs/fenwick
+const block_size = 32
+const row_size = 8
 
-pub type Tree { pub readonly weights: List<Int>, pub readonly total: Int, nodes: List<Int> }
-  claim every weight in @weights { weight >= 0 }
-  claim @total == @weights.sum()
-  claim @nodes.size == @weights.size
-  claim every node in 0..@nodes.size { @nodes[node] == span_sum(@weights, node) }
+type Block = [Int; block_size]
+type Row = [u64; row_size]
+
+// The places after the last weight count as zeros.
+pub type Tree {
+  pub readonly size: Size,
+  pub readonly total: Int,
+  blocks: List<Block>,
+  levels: List<List<Row>>,
+}
+  tested claim @blocks.size == (@size + block_size - 1) / block_size
+  tested claim every at in 0..@blocks.size * block_size {
+    stored(@blocks, at) >= 0 and (at < @size or stored(@blocks, at) == 0)
+  }
+  tested claim @total == weights_in(@blocks, @size).sum()
+  tested claim has_shape(@levels, @blocks.size)
+  tested claim every level, rows in @levels { holds_sums(rows, level, weights_in(@blocks, @size)) }
+
+pub spec fn Tree.weights(self) -> [Int] { weights_in(@blocks, @size) }
+
+spec fn weights_in(blocks: [Block], size: Int) -> [Int] {
+  range_list(0, size).map(at => stored(blocks, at))
+}
+
+spec fn stored(blocks: [Block], at: Int) -> Int {
+  if 0 <= at < blocks.size * block_size { blocks[at / block_size][at % block_size] } else { 0 }
+}
 
 // The sum of the weights before an index, which is the first ticket that falls there.
 pub spec fn sum_before(weights: [Int], at: Int) -> Int {
-  if 0 <= at <= weights.size { weights[..at].sum() } else { 0 }
+  weights[..min(max(at, 0), weights.size)].sum()
 }
 
-spec fn span_sum(weights: [Int], node: Size) -> Int {
-  sum_before(weights, node + 1) - sum_before(weights, span_start(node))
+// The index of the first weight under a place on a level.
+spec fn first_under(level: Int, place: Int) -> Int {
+  if level <= 0 { place * block_size } else { first_under(level - 1, place * row_size) }
+}
+
+// How many places are in use on a level: one for each block, or for each row on the level below.
+spec fn places(levels: [List<Row>], blocks: Int, level: Int) -> Int {
+  if 0 < level <= levels.size { levels[level - 1].size } else { blocks }
+}
+
+// Each level has just the rows that its places need, and the last level has one.
+spec fn has_shape(levels: [List<Row>], blocks: Int) -> Bool {
+  places(levels, blocks, levels.size) <= 1 and every level, rows in levels {
+    places(levels, blocks, level) > 1
+      and rows.size == (places(levels, blocks, level) + row_size - 1) / row_size
+  }
+}
+
+spec fn holds_sums(rows: [Row], level: Int, weights: [Int]) -> Bool {
+  every at, row in rows {
+    every node in 0..row_size {
+      row[node]
+        == sum_before(weights, first_under(level, at * row_size + node + 1))
+          - sum_before(weights, first_under(level, at * row_size + span_start(node)))
+    }
+  }
 }
 
 pub fn Tree.new() -> Tree {
-  claim result.weights.is_empty()
+  tested claim result.weights().is_empty()
 
-  Tree { weights: [], total: 0, nodes: [] }
+  Tree { size: 0, total: 0, blocks: [], levels: [] }
 }
 
-// The first weight that a node covers. This clears the trailing ones of its index.
-fn span_start(node: Size) -> Int {
-  claim 0 <= result <= node
+pub inline fn Tree.weight(self, at: Size) -> Int {
+  require at < @size
 
-  node & (node + 1)
-}
-
-// The next node that covers all that this one does. This sets the lowest zero of its index.
-fn parent(node: Size) -> Int {
-  claim result > node
-
-  node | (node + 1)
+  @blocks[at / block_size][at % block_size]
 }
 
 // Appends a weight of zero.
-pub fn Tree.grow(edit self) {
-  claim @weights == old @weights + [0]
+pub inline fn Tree.grow(edit self) {
+  tested claim @weights() == (old self).weights() + [0]
 
-  // The new node's children cover the rest of its span, end to end. On average it has one.
-  node = @nodes.size
-  var sum = 0, from = node
-  while from > span_start(node) {
-    invariant span_start(node) <= from <= node
-    invariant sum == sum_before(@weights, node) - sum_before(@weights, from)
-    decreases from
-
-    sum += @nodes[from - 1]
-    from = span_start(from - 1)
+  if @size % block_size == 0 {
+    make_room(edit @levels, @blocks.size, u64(@total))
+    @blocks.push([0; block_size])
   }
 
-  proof zero_changes_no_sum(@weights)
-  @nodes.push(sum)
-  @weights.push(0)
+  @size += 1
 }
 
-pub fn Tree.set(edit self, at: Size, weight: Int) {
-  require at < @weights.size
-  require 0 <= weight <= Int.max_value() - (@total - @weights[at])
-  claim @weights == (old @weights).with_item_at(at, weight)
-  claim terminates
+pub inline fn Tree.set(edit self, at: Size, weight: Int) {
+  require at < @size
+  require 0 <= weight <= Int.max_value() - (@total - @weight(at))
+  tested claim @weights() == (old self).weights().with_item_at(at, weight)
 
-  change = weight - @weights[at]
-  @weights[at] = weight
+  change = weight - @weight(at)
+  @blocks[at / block_size][at % block_size] = weight
   @total += change
-  var node: Int = at
-  spec var passes = 0
-  while node < @nodes.size {
-    // Each pass climbs at least one level, so there are at most log2(size) + 1 of them.
-    invariant passes <= @nodes.size.bit_width() and (node >= @nodes.size or passes <= level(node))
-    invariant at <= node
-    invariant node >= @nodes.size or span_start(node) <= at
-
-    // The nodes before this one are up to date, and the rest are as they were.
-    invariant every i in 0..@nodes.size {
-      @nodes[i] == if i < node { span_sum(@weights, i) } else { span_sum(old @weights, i) }
-    }
-
-    proof parent_covers(node)
-    proof parent_is_higher(node, @nodes.size)
-    prove every i in node + 1..min(parent(node), @nodes.size) { span_start(i) > node } by {
-      parent_is_next(node, i)
-    }
-
-    @nodes[node] += change
-    node = parent(node)
-    spec passes += 1
-  }
+  add_to_levels(edit @levels, at / block_size, change)
 }
 
 // Returns the index of the weight that a ticket falls in.
-pub fn Tree.find(self, ticket: Int) -> Size {
+pub inline fn Tree.find(self, ticket: Int) -> Size {
   require 0 <= ticket < @total
-  claim result < @weights.size
-  claim sum_before(@weights, result) <= ticket < sum_before(@weights, result + 1)
-  claim terminates
+  tested claim result < @size
+  tested claim sum_before(@weights(), result) <= ticket < sum_before(@weights(), result + 1)
 
-  // Each pass settles one bit of the answer, by skipping the next `span` weights if it can.
-  var at = 0, left = ticket, span = 1 << (@nodes.size.bit_width() - 1)
-  spec var passes = 0
-  while span > 0 {
-    // Each pass halves the span, so there are at most log2(size) + 1 of them.
-    invariant passes + span.bit_width() <= @nodes.size.bit_width()
-    invariant span == 0 or is_aligned(at, span)
+  (block, left) = find_block(@levels, u64(ticket))
+  block * block_size + find_in_block(@blocks[block], Int(left))
+}
 
-    // The ticket falls in the 2 * span weights that start at `at`, or at the end in just that one.
-    invariant 0 <= left and left == ticket - sum_before(@weights, at)
-    invariant ticket < sum_before(@weights, min(at + max(2 * span, 1), @nodes.size))
+// The first place that a node covers. This clears the trailing ones of its index.
+fn span_start(node: Size) -> Int { node & (node + 1) }
 
-    proof descent_stays_aligned(at, span)
-    node = at + span - 1
-    if node < @nodes.size {
-      // The next pass reads one of these two, and in a large tree it would wait for memory.
-      @nodes.prefetch(node - (span >> 1))
-      @nodes.prefetch(node + (span >> 1))
-      if @nodes[node] <= left {
-        left -= @nodes[node]
-        at += span
+// For each place in a row, all bits are set in the nodes that cover it.
+const covering: [Row; row_size] = {
+  var masks = [[u64(0); row_size]; row_size]
+  for node in 0..row_size {
+    for place in span_start(node)..=node { masks[place][node] = u64.max_value() }
+  }
+
+  masks
+}
+
+// Adding a change's two's complement subtracts if it's negative. A node never really overflows,
+// since it's never more than the total.
+inline fn add_to_row(edit row: Row, place: Size, change: Int) {
+  require place < row_size
+
+  mask = covering[place]
+  for node in 0..row_size { row[node] = row[node] +% (mask[node] & u64.wrap(change)) }
+}
+
+simd fn add_to_levels(edit levels: [List<Row>], block: Size, change: Int) {
+  var at = block
+  for edit rows in levels {
+    add_to_row(edit rows[at / row_size], at % row_size, change)
+    at /= row_size
+  }
+}
+
+// Adds the rows that a new block needs. `total` is the sum of the blocks before it.
+fn make_room(edit levels: List<List<Row>>, block: Size, total: u64) {
+  var at = block, level = 0
+  while at > 0 {
+    if level == levels.size {
+      var top = [u64(0); row_size]
+      add_to_row(edit top, 0, Int(total))
+      levels.push([top])
+    }
+
+    if at % row_size != 0 { return }
+    levels[level].push([0; row_size])
+    at /= row_size
+    level += 1
+  }
+}
+
+// Returns the block that a ticket falls in, and how far into that block it falls.
+inline fn find_block(levels: [List<Row>], ticket: u64) -> (Size, u64) {
+  var at: Size = 0, left = ticket
+  for rows in reverse levels {
+    row = rows[at]
+    var place = 0
+    for bit in reverse 0..3 {
+      span = 1 << bit
+      node = row[place + span - 1]
+      if node <= left {
+        left -= node
+        place += span
       }
     }
 
-    span >>= 1
-    spec passes += 1
+    at = at * row_size + place
   }
 
-  at
+  (at, left)
+}
+
+// Goes on halving as the tree does, but adds up each span as it comes to it.
+fn find_in_block(block: Block, ticket: Int) -> Size {
+  var place = 0, left = ticket
+  for bit in reverse 0..5 {
+    span = 1 << bit
+    var sum = 0
+    for at in 0..span { sum += block[place + at] }
+    rest = left - sum
+    if rest >= 0 {
+      left = rest
+      place += span
+    }
+  }
+
+  place
 }

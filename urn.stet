@@ -48,18 +48,18 @@ type Slot<T: Owned> { generation: Int, item: T? }
 
 // Each slot's weight is in the tree, at the same index. A vacant slot weighs zero.
 pub type Urn<T: Owned> { slots: List<Slot<T>>, vacant: List<Size>, tree: fenwick.Tree }
-  claim @tree.weights.size == @slots.size
-  claim every at, slot in @slots { slot.item is not none or @tree.weights[at] == 0 }
+  tested claim @tree.size == @slots.size
+  tested claim every at, slot in @slots { slot.item is not none or @tree.weight(at) == 0 }
   // The vacant list has each empty slot once.
-  claim every at in @vacant { at < @slots.size and @slots[at].item is none }
-  claim every j in 0..@vacant.size {
+  tested claim every at in @vacant { at < @slots.size and @slots[at].item is none }
+  tested claim every j in 0..@vacant.size {
     every i in 0..j { @vacant[i] != @vacant[j] }
   }
-  claim @vacant.size == @slots.count(slot => slot.item is none)
+  tested claim @vacant.size == @slots.count(slot => slot.item is none)
 
 pub fn Urn.new() -> Urn<T> {
-  claim result.total() == 0 and result.size() == 0
-  claim every handle: Handle<T> { not result.has(handle) }
+  tested claim result.total() == 0 and result.size() == 0
+  tested claim every handle: Handle<T> { not result.has(handle) }
 
   Urn { slots: [], vacant: [], tree: fenwick.Tree.new() }
 }
@@ -79,26 +79,26 @@ pub fn Urn.get(self, handle: Handle<T>) -> edit T? {
 }
 
 pub fn Urn.weight(self, handle: Handle<T>) -> Int? {
-  if @has(handle) { @tree.weights[handle.slot] } else { none }
+  if @has(handle) { @tree.weight(handle.slot) } else { none }
 }
 
 // Puts an item in the urn, and returns its handle. It takes the slot that was freed last, or else
 // a new one at the end.
 pub fn Urn.add(edit self, take item: T, weight: Int) -> Handle<T> fails Refusal {
-  claim fails == (weight < 0 or (old self).total() + weight > Int.max_value())
-  claim if fails { identical(self, old self) }
-  claim if succeeds {
+  tested claim fails == (weight < 0 or (old self).total() + weight > Int.max_value())
+  tested claim if fails { identical(self, old self) }
+  tested claim if succeeds {
     identical(@get(result), some(old item))
       and @weight(result) == weight
       and @total() == (old self).total() + weight
       and @size() == (old self).size() + 1
   }
 
-  claim if succeeds {
+  tested claim if succeeds {
     not (old self).has(result) and not (old self).is_spent(result)
   }
 
-  claim if succeeds { @differs_only_at(result, old self) }
+  tested claim if succeeds { @differs_only_at(result, old self) }
 
   check_weight(weight, @total())
   slot = @vacant.pop() else {
@@ -114,8 +114,8 @@ pub fn Urn.add(edit self, take item: T, weight: Int) -> Handle<T> fails Refusal 
 
 // Takes an item out of the urn, or returns none if it isn't there.
 pub fn Urn.remove(edit self, handle: Handle<T>) -> Removed<T>? {
-  claim (result is not none) == (old self).has(handle)
-  claim if result is some(removed) {
+  tested claim (result is not none) == (old self).has(handle)
+  tested claim if result is some(removed) {
     removed.handle == handle and @is_without(removed, old self)
   } else {
     identical(self, old self)
@@ -132,19 +132,19 @@ pub fn Urn.remove(edit self, handle: Handle<T>) -> Removed<T>? {
 
 // Changes an item's weight. At zero it stays in the urn, but can't be drawn.
 pub fn Urn.set_weight(edit self, handle: Handle<T>, weight: Int) fails Refusal {
-  claim succeeds
+  tested claim succeeds
     == ((old self).weight(handle) is some(was)
       and weight >= 0
       and (old self).total() - was + weight <= Int.max_value())
-  claim if fails { identical(self, old self) }
-  claim if succeeds {
+  tested claim if fails { identical(self, old self) }
+  tested claim if succeeds {
     @weight(handle) == weight
       and identical(@get(handle), (old self).get(handle))
       and (old self).weight(handle) is some(was)
       and @total() == (old self).total() - was + weight
   }
 
-  claim @size() == (old self).size() and @differs_only_at(handle, old self)
+  tested claim @size() == (old self).size() and @differs_only_at(handle, old self)
 
   current = @weight(handle) else fail :no_such_item
   check_weight(weight, @total() - current)
@@ -153,10 +153,10 @@ pub fn Urn.set_weight(edit self, handle: Handle<T>, weight: Int) fails Refusal {
 
 // Draws with replacement: returns the item that a ticket selects, and leaves it in the urn.
 pub fn Urn.draw(self, ticket: Int) -> Entry<T> fails Refusal {
-  claim never panics
-  claim succeeds == (0 <= ticket < @total())
-  claim if succeeds { @holds(result) and result.weight > 0 }
-  claim if succeeds {
+  tested claim never panics
+  tested claim succeeds == (0 <= ticket < @total())
+  tested claim if succeeds { @holds(result) and result.weight > 0 }
+  tested claim if succeeds {
     every handle: Handle<T> { (handle == result.handle) == @owns_ticket(handle, ticket) }
   }
 
@@ -167,10 +167,10 @@ pub fn Urn.draw(self, ticket: Int) -> Entry<T> fails Refusal {
 
 // Draws without replacement: takes out the item that a ticket selects, with all of its weight.
 pub fn Urn.draw_and_remove(edit self, ticket: Int) -> Removed<T> fails Refusal {
-  claim never panics except [Urn.remove]
-  claim succeeds == (0 <= ticket < (old self).total())
-  claim if fails { identical(self, old self) }
-  claim if succeeds {
+  tested claim never panics except [Urn.remove]
+  tested claim succeeds == (0 <= ticket < (old self).total())
+  tested claim if fails { identical(self, old self) }
+  tested claim if succeeds {
     result.handle == (old self).draw(ticket).handle and @is_without(result, old self)
   }
 
@@ -180,19 +180,19 @@ pub fn Urn.draw_and_remove(edit self, ticket: Int) -> Removed<T> fails Refusal {
 
 // Lists the items in the order that tickets are dealt to them.
 pub fn Urn.entries(self) -> List<Entry<T>> {
-  claim result.size == @size() and result.sum(entry => entry.weight) == @total()
-  claim every handle: Handle<T> {
+  tested claim result.size == @size() and result.sum(entry => entry.weight) == @total()
+  tested claim every handle: Handle<T> {
     @has(handle) == any entry in result { entry.handle == handle }
   }
 
-  claim every at, entry in result {
+  tested claim every at, entry in result {
     @holds(entry) and @first_ticket(entry.handle) == result[..at].sum(earlier => earlier.weight)
   }
 
   var entries = List<Entry<T>>()
   for slot in 0..@slots.size {
     invariant entries.size == slot - @slots[..slot].count(each => each.item is none)
-    invariant entries.sum(entry => entry.weight) == fenwick.sum_before(@tree.weights, slot)
+    invariant entries.sum(entry => entry.weight) == fenwick.sum_before(@tree.weights(), slot)
     invariant every at in 0..slot {
       @slots[at].item is none or any entry in entries { entry.handle.slot == at }
     }
@@ -211,7 +211,7 @@ fn Urn.entry_at(self, slot: Size) -> Entry<T>? {
   require slot < @slots.size
 
   handle = Handle<T> { slot, generation: @slots[slot].generation }
-  Entry { handle, item: try @slots[slot].item, weight: @tree.weights[slot] }
+  Entry { handle, item: try @slots[slot].item, weight: @tree.weight(slot) }
 }
 
 // Refuses a weight that can't stand beside the other items, which weigh `others` in all.
@@ -230,7 +230,7 @@ pub spec fn Urn.holds(self, entry: Entry<T>) -> Bool {
 
 // An item's tickets are one run, which starts at the sum of the weights in the slots before it.
 pub spec fn Urn.first_ticket(self, handle: Handle<T>) -> Int {
-  fenwick.sum_before(@tree.weights, handle.slot)
+  fenwick.sum_before(@tree.weights(), handle.slot)
 }
 
 pub spec fn Urn.owns_ticket(self, handle: Handle<T>, ticket: Int) -> Bool {

@@ -5,5 +5,5 @@ test "a steady turnover of items needs no more slots" {
     if numbers.size() == 3 { _ = numbers.draw_and_remove(n % 3) }
   }
 
-  expect numbers.slots.size == 3 and numbers.tree.weights.size == 3
+  expect numbers.slots.size == 3 and numbers.tree.size == 3
 }
