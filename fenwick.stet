@@ -11,35 +11,55 @@
 
 must not panic
 
+import arrays
+import masks
+
 const block_size = 32
 const row_size = 8
 
-type Block = [Int; block_size]
+// A block takes half the room while its weights are all light, which means that their sum would
+// fit in an i32 too. Once it's given a heavier one, its weights move out for good, to a block of
+// Ints, and each leaves a mark in its place.
+const light_limit = 1 << 26
+const moved = -1
+
+type LightBlock = [i32; block_size]
+type HeavyBlock = [Int; block_size]
 type Row = [u64; row_size]
 
 // The places after the last weight count as zeros.
 pub type Tree {
   pub readonly size: Size,
   pub readonly total: Int,
-  blocks: List<Block>,
+  light: List<LightBlock>,
+  heavy: List<Box<HeavyBlock>?>,
   levels: List<List<Row>>,
 }
-  tested claim @blocks.size == (@size + block_size - 1) / block_size
-  tested claim every at in 0..@blocks.size * block_size {
-    stored(@blocks, at) >= 0 and (at < @size or stored(@blocks, at) == 0)
+  tested claim @light.size == (@size + block_size - 1) / block_size and @heavy.size == @light.size
+  tested claim every at, block in @light {
+    every weight in block {
+      if @heavy[at] is none { 0 <= weight < light_limit } else { weight == moved }
+    }
   }
-  tested claim @total == weights_in(@blocks, @size).sum()
-  tested claim has_shape(@levels, @blocks.size)
-  tested claim every level, rows in @levels { holds_sums(rows, level, weights_in(@blocks, @size)) }
+  tested claim every at in 0..@light.size * block_size {
+    stored(@light, @heavy, at) >= 0 and (at < @size or stored(@light, @heavy, at) == 0)
+  }
+  tested claim @total == weights_in(@light, @heavy, @size).sum()
+  tested claim has_shape(@levels, @light.size)
+  tested claim every level, rows in @levels {
+    holds_sums(rows, level, weights_in(@light, @heavy, @size))
+  }
 
-pub spec fn Tree.weights(self) -> [Int] { weights_in(@blocks, @size) }
+pub spec fn Tree.weights(self) -> [Int] { weights_in(@light, @heavy, @size) }
 
-spec fn weights_in(blocks: [Block], size: Int) -> [Int] {
-  range_list(0, size).map(at => stored(blocks, at))
+spec fn weights_in(light: [LightBlock], heavy: [Box<HeavyBlock>?], size: Int) -> [Int] {
+  range_list(0, size).map(at => stored(light, heavy, at))
 }
 
-spec fn stored(blocks: [Block], at: Int) -> Int {
-  if 0 <= at < blocks.size * block_size { blocks[at / block_size][at % block_size] } else { 0 }
+spec fn stored(light: [LightBlock], heavy: [Box<HeavyBlock>?], at: Int) -> Int {
+  if not 0 <= at < light.size * block_size { return 0 }
+  if heavy.get(at / block_size) is some(some(block)) { return block.value[at % block_size] }
+  light[at / block_size][at % block_size]
 }
 
 // The sum of the weights before an index, which is the first ticket that falls there.
@@ -78,13 +98,16 @@ spec fn holds_sums(rows: [Row], level: Int, weights: [Int]) -> Bool {
 pub fn Tree.new() -> Tree {
   tested claim result.weights().is_empty()
 
-  Tree { size: 0, total: 0, blocks: [], levels: [] }
+  Tree { size: 0, total: 0, light: [], heavy: [], levels: [] }
 }
 
 pub inline fn Tree.weight(self, at: Size) -> Int {
   require at < @size
 
-  @blocks[at / block_size][at % block_size]
+  weight = @light[at / block_size][at % block_size]
+  if weight != moved { return weight }
+  block = @heavy[at / block_size] else never
+  block.value[at % block_size]
 }
 
 // Appends a weight of zero.
@@ -92,8 +115,9 @@ pub inline fn Tree.grow(edit self) {
   tested claim @weights() == (old self).weights() + [0]
 
   if @size % block_size == 0 {
-    make_room(edit @levels, @blocks.size, u64(@total))
-    @blocks.push([0; block_size])
+    make_room(edit @levels, @light.size, u64(@total))
+    @light.push([0; block_size])
+    @heavy.push(none)
   }
 
   @size += 1
@@ -105,9 +129,15 @@ pub inline fn Tree.set(edit self, at: Size, weight: Int) {
   tested claim @weights() == (old self).weights().with_item_at(at, weight)
 
   change = weight - @weight(at)
-  @blocks[at / block_size][at % block_size] = weight
+  (block, place) = (at / block_size, at % block_size)
+  if weight < light_limit and @light[block][place] != moved {
+    @light[block][place] = i32(weight)
+  } else {
+    set_heavy(edit @light[block], edit @heavy[block], place, weight)
+  }
+
   @total += change
-  add_to_levels(edit @levels, at / block_size, change)
+  add_to_levels(edit @levels, block, change)
 }
 
 // Returns the index of the weight that a ticket falls in.
@@ -117,7 +147,23 @@ pub inline fn Tree.find(self, ticket: Int) -> Size {
   tested claim sum_before(@weights(), result) <= ticket < sum_before(@weights(), result + 1)
 
   (block, left) = find_block(@levels, u64(ticket))
-  block * block_size + find_in_block(@blocks[block], Int(left))
+  if @light[block][0] != moved {
+    return block * block_size + find_light(@light[block], i32(left))
+  }
+
+  heavy = @heavy[block] else never
+  block * block_size + find_heavy(heavy.value, Int(left))
+}
+
+fn set_heavy(edit light: LightBlock, edit heavy: Box<HeavyBlock>?, place: Size, weight: Int) {
+  require place < block_size
+
+  if heavy is none {
+    heavy = Box.of(arrays.map(light, each => Int(each)))
+    light = [moved; block_size]
+  }
+
+  if edit heavy is some(block) { block.value[place] = weight }
 }
 
 // The first place that a node covers. This clears the trailing ones of its index.
@@ -188,19 +234,32 @@ inline fn find_block(levels: [List<Row>], ticket: u64) -> (Size, u64) {
   (at, left)
 }
 
-// Goes on halving as the tree does, but adds up each span as it comes to it.
-fn find_in_block(block: Block, ticket: Int) -> Size {
-  var place = 0, left = ticket
-  for bit in reverse 0..5 {
+// Works out all of a block's running sums at once, and finds the first that's above the ticket.
+// Each pass doubles the number of weights in a sum. No sum really overflows.
+simd fn find_light(block: LightBlock, ticket: i32) -> Size {
+  var sums = block, earlier = [i32(0); block_size]
+  for bit in 0..5 {
     span = 1 << bit
-    var sum = 0
-    for at in 0..span { sum += block[place + at] }
-    rest = left - sum
-    if rest >= 0 {
-      left = rest
-      place += span
+    for at in 0..block_size {
+      earlier[at] = if at >= span { sums[at - span] } else { 0 }
     }
+
+    for at in 0..block_size { sums[at] = sums[at] +% earlier[at] }
   }
 
-  place
+  masks.first_set_bit(masks.bitmask_x32(at => sums[at] > ticket))
+}
+
+simd fn find_heavy(block: HeavyBlock, ticket: Int) -> Size {
+  var sums = block, earlier = [0; block_size]
+  for bit in 0..5 {
+    span = 1 << bit
+    for at in 0..block_size {
+      earlier[at] = if at >= span { sums[at - span] } else { 0 }
+    }
+
+    for at in 0..block_size { sums[at] = sums[at] +% earlier[at] }
+  }
+
+  masks.first_set_bit(masks.bitmask_x32(at => sums[at] > ticket))
 }
