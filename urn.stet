@@ -43,42 +43,55 @@ Refusal is Shown {
   }
 }
 
-// The generation counts the items that have been removed from this slot.
-type Slot<T: Owned> { generation: Int, item: T? }
+// The vacant slots make a chain, in which each has the index of the one that was freed before it.
+// The last one's link means nothing.
+type Slot<T: Owned> = held(T) | vacant(Size)
 
 // Each slot's weight is in the tree, at the same index. A vacant slot weighs zero.
-pub type Urn<T: Owned> { slots: List<Slot<T>>, vacant: List<Size>, tree: fenwick.Tree }
-  tested claim @tree.size == @slots.size
-  tested claim every at, slot in @slots { slot.item is not none or @tree.weight(at) == 0 }
-  // The vacant list has each empty slot once.
-  tested claim every at in @vacant { at < @slots.size and @slots[at].item is none }
-  tested claim every j in 0..@vacant.size {
-    every i in 0..j { @vacant[i] != @vacant[j] }
-  }
-  tested claim @vacant.size == @slots.count(slot => slot.item is none)
+//
+// A slot's generation counts the times that it has been reused. The list of those only reaches as
+// far as the last slot that has been, so an urn that's just filled and drawn from doesn't have one.
+pub type Urn<T: Owned> {
+  slots: List<Slot<T>>,
+  vacancies: Size,
+  last_freed: Size,
+  generations: List<Int>,
+  tree: fenwick.Tree,
+}
+  tested claim @tree.size == @slots.size and @generations.size <= @slots.size
+  tested claim every at, slot in @slots { slot is :held(_) or @tree.weight(at) == 0 }
+  tested claim @vacancies == @slots.count(slot => slot is :vacant(_))
+  tested claim @vacancies == 0 or @slots.get(@last_freed) is some(:vacant(_))
 
 pub fn Urn.new() -> Urn<T> {
   tested claim result.total() == 0 and result.size() == 0
   tested claim every handle: Handle<T> { not result.has(handle) }
 
-  Urn { slots: [], vacant: [], tree: fenwick.Tree.new() }
+  Urn { slots: [], vacancies: 0, last_freed: 0, generations: [], tree: fenwick.Tree.new() }
 }
 
 // The sum of the weights, which is also the number of tickets.
 pub fn Urn.total(self) -> Int { @tree.total }
 
 // The number of items, including those that weigh zero.
-pub fn Urn.size(self) -> Int { @slots.size - @vacant.size }
+pub fn Urn.size(self) -> Int { @slots.size - @vacancies }
 
-pub fn Urn.has(self, handle: Handle<T>) -> Bool { @get(handle) is not none }
+pub inline fn Urn.has(self, handle: Handle<T>) -> Bool {
+  tested claim result == (@get(handle) is not none)
+
+  // With no vacancies there's no need to read the slot, which in a large urn waits for memory.
+  handle.slot < @slots.size
+    and handle == @handle_at(handle.slot)
+    and (@vacancies == 0 or @slots[handle.slot] is :held(_))
+}
 
 // Returns the item itself and not a copy, so "if edit urn.get(handle) is some(item)" can change it.
 pub fn Urn.get(self, handle: Handle<T>) -> edit T? {
-  edit slot = try @slots.get(handle.slot)
-  if slot.generation == handle.generation { try slot.item } else { none }
+  if handle.slot >= @slots.size or handle != @handle_at(handle.slot) { return none }
+  if edit @slots[handle.slot] is :held(item) { item } else { none }
 }
 
-pub fn Urn.weight(self, handle: Handle<T>) -> Int? {
+pub inline fn Urn.weight(self, handle: Handle<T>) -> Int? {
   if @has(handle) { @tree.weight(handle.slot) } else { none }
 }
 
@@ -101,15 +114,20 @@ pub fn Urn.add(edit self, take item: T, weight: Int) -> Handle<T> fails Refusal 
   tested claim if succeeds { @differs_only_at(result, old self) }
 
   check_weight(weight, @total())
-  slot = @vacant.pop() else {
-    @slots.push(Slot { generation: 0, item: none })
+  slot = if @vacancies > 0 { @last_freed } else { @slots.size }
+  if @vacancies > 0 {
+    :vacant(next) = replace(edit @slots[slot], :held(item)) else never
+    @last_freed = next
+    @vacancies -= 1
+    @generations.grow_to(slot + 1, 0)
+    @generations[slot] += 1
+  } else {
+    @slots.push(:held(item))
     @tree.grow()
-    @slots.size - 1
   }
 
-  @slots[slot].item = item
   @tree.set(slot, weight)
-  Handle { slot, generation: @slots[slot].generation }
+  @handle_at(slot)
 }
 
 // Takes an item out of the urn, or returns none if it isn't there.
@@ -121,13 +139,7 @@ pub fn Urn.remove(edit self, handle: Handle<T>) -> Removed<T>? {
     identical(self, old self)
   }
 
-  weight = try @weight(handle)
-  edit slot = @slots[handle.slot]
-  item = try slot.item.take()
-  slot.generation += 1
-  @tree.set(handle.slot, 0)
-  @vacant.push(handle.slot)
-  Removed { handle, item, weight }
+  if @has(handle) { @take_out(handle.slot) } else { none }
 }
 
 // Changes an item's weight. At zero it stays in the urn, but can't be drawn.
@@ -160,22 +172,21 @@ pub fn Urn.draw(self, ticket: Int) -> Entry<T> fails Refusal {
     every handle: Handle<T> { (handle == result.handle) == @owns_ticket(handle, ticket) }
   }
 
-  if @total() == 0 { fail :no_weight_left }
-  if not 0 <= ticket < @total() { fail :ticket_out_of_range }
+  check_ticket(ticket, @total())
   @entry_at(@tree.find(ticket)) else panic("a slot that has weight holds an item")
 }
 
 // Draws without replacement: takes out the item that a ticket selects, with all of its weight.
 pub fn Urn.draw_and_remove(edit self, ticket: Int) -> Removed<T> fails Refusal {
-  tested claim never panics except [Urn.remove]
+  tested claim never panics
   tested claim succeeds == (0 <= ticket < (old self).total())
   tested claim if fails { identical(self, old self) }
   tested claim if succeeds {
     result.handle == (old self).draw(ticket).handle and @is_without(result, old self)
   }
 
-  handle = @draw(ticket).handle
-  @remove(handle) else panic("an item that was just drawn is in the urn")
+  check_ticket(ticket, @total())
+  @take_out(@tree.find(ticket))
 }
 
 // Lists the items in the order that tickets are dealt to them.
@@ -191,10 +202,10 @@ pub fn Urn.entries(self) -> List<Entry<T>> {
 
   var entries = List<Entry<T>>()
   for slot in 0..@slots.size {
-    invariant entries.size == slot - @slots[..slot].count(each => each.item is none)
+    invariant entries.size == slot - @slots[..slot].count(each => each is :vacant(_))
     invariant entries.sum(entry => entry.weight) == fenwick.sum_before(@tree.weights(), slot)
     invariant every at in 0..slot {
-      @slots[at].item is none or any entry in entries { entry.handle.slot == at }
+      @slots[at] is :vacant(_) or any entry in entries { entry.handle.slot == at }
     }
 
     invariant every at, entry in entries {
@@ -207,11 +218,34 @@ pub fn Urn.entries(self) -> List<Entry<T>> {
   entries
 }
 
-fn Urn.entry_at(self, slot: Size) -> Entry<T>? {
+// The handle of the item that's in a slot, or that was there last.
+inline fn Urn.handle_at(self, slot: Size) -> Handle<T> {
+  Handle { slot, generation: @generations.get(slot) else 0 }
+}
+
+inline fn Urn.entry_at(self, slot: Size) -> Entry<T>? {
   require slot < @slots.size
 
-  handle = Handle<T> { slot, generation: @slots[slot].generation }
-  Entry { handle, item: try @slots[slot].item, weight: @tree.weight(slot) }
+  :held(item) = @slots[slot] else return none
+  Entry { handle: @handle_at(slot), item, weight: @tree.weight(slot) }
+}
+
+inline fn Urn.take_out(edit self, slot: Size) -> Removed<T> {
+  require slot < @slots.size
+
+  (handle, weight) = (@handle_at(slot), @tree.weight(slot))
+  @tree.set(slot, 0)
+  :held(item) =
+    replace(edit @slots[slot], :vacant(@last_freed)) else panic("the slot holds an item")
+  @last_freed = slot
+  @vacancies += 1
+  Removed { handle, item, weight }
+}
+
+fn check_ticket(ticket: Int, total: Int) fails Refusal {
+  if not 0 <= ticket < total {
+    fail if total == 0 { :no_weight_left } else { :ticket_out_of_range }
+  }
 }
 
 // Refuses a weight that can't stand beside the other items, which weigh `others` in all.
@@ -237,9 +271,11 @@ pub spec fn Urn.owns_ticket(self, handle: Handle<T>, ticket: Int) -> Bool {
   @weight(handle) is some(weight) and 0 <= ticket - @first_ticket(handle) < weight
 }
 
-// Whether a handle's slot has moved on to a later generation.
+// Whether a handle's item has left its slot.
 pub spec fn Urn.is_spent(self, handle: Handle<T>) -> Bool {
-  handle.slot < @slots.size and handle.generation < @slots[handle.slot].generation
+  handle.slot < @slots.size
+    and not @has(handle)
+    and handle.generation <= @handle_at(handle.slot).generation
 }
 
 // Every other handle finds the item and the weight that it did before, and none that was spent has
