@@ -8,13 +8,14 @@ pub module
 must only panic explicitly
 
 import ./fenwick
+import ./ids { Ids }
 
 // Refers to an item in an urn, and finds nothing once that item is removed. Nothing ties it to one
 // urn, so use it only with the urn that it came from, or with a copy that was made later.
-pub type Handle<T> { slot: Size, generation: Int }
+pub type Handle<T> { id: Int }
 
 // Users can compare handles and use them as keys, whatever T is. An urn never gives out the same
-// slot and generation twice, so two of its handles are equal only if they came from the same `add`.
+// id twice, so two of its handles are equal only if they came from the same `add`.
 Handle is Equal
 
 // An item in an urn. It borrows the item, and doesn't copy it.
@@ -48,17 +49,14 @@ Refusal is Shown {
 type Slot<T: Owned> = held(T) | vacant(Size)
 
 // Each slot's weight is in the tree, at the same index. A vacant slot weighs zero.
-//
-// A slot's generation counts the times that it has been reused. The list of those only reaches as
-// far as the last slot that has been, so an urn that's just filled and drawn from doesn't have one.
 pub type Urn<T: Owned> {
   slots: List<Slot<T>>,
   vacancies: Size,
   last_freed: Size,
-  generations: List<Int>,
+  ids: Ids,
   tree: fenwick.Tree,
 }
-  tested claim @tree.size == @slots.size and @generations.size <= @slots.size
+  tested claim @tree.size == @slots.size
   tested claim every at, slot in @slots { slot is :held(_) or @tree.weight(at) == 0 }
   tested claim @vacancies == @slots.count(slot => slot is :vacant(_))
   tested claim @vacancies == 0 or @slots.get(@last_freed) is some(:vacant(_))
@@ -67,7 +65,7 @@ pub fn Urn.new() -> Urn<T> {
   tested claim result.total() == 0 and result.size() == 0
   tested claim every handle: Handle<T> { not result.has(handle) }
 
-  Urn { slots: [], vacancies: 0, last_freed: 0, generations: [], tree: fenwick.Tree.new() }
+  Urn { slots: [], vacancies: 0, last_freed: 0, ids: Ids.new(), tree: fenwick.Tree.new() }
 }
 
 // The sum of the weights, which is also the number of tickets.
@@ -76,24 +74,15 @@ pub fn Urn.total(self) -> Int { @tree.total }
 // The number of items, including those that weigh zero.
 pub fn Urn.size(self) -> Int { @slots.size - @vacancies }
 
-pub inline fn Urn.has(self, handle: Handle<T>) -> Bool {
-  tested claim result == (@get(handle) is not none)
-
-  // With no vacancies there's no need to read the slot, which in a large urn waits for memory.
-  handle.slot < @slots.size
-    and handle == @handle_at(handle.slot)
-    and (@vacancies == 0 or @slots[handle.slot] is :held(_))
-}
+pub fn Urn.has(self, handle: Handle<T>) -> Bool { @slot_of(handle) is not none }
 
 // Returns the item itself and not a copy, so "if edit urn.get(handle) is some(item)" can change it.
 pub fn Urn.get(self, handle: Handle<T>) -> edit T? {
-  if handle.slot >= @slots.size or handle != @handle_at(handle.slot) { return none }
-  if edit @slots[handle.slot] is :held(item) { item } else { none }
+  slot = try @slot_of(handle)
+  if edit @slots[slot] is :held(item) { item } else { none }
 }
 
-pub inline fn Urn.weight(self, handle: Handle<T>) -> Int? {
-  if @has(handle) { @tree.weight(handle.slot) } else { none }
-}
+pub inline fn Urn.weight(self, handle: Handle<T>) -> Int? { @tree.weight(try @slot_of(handle)) }
 
 // Puts an item in the urn, and returns its handle. It takes the slot that was freed last, or else
 // a new one at the end.
@@ -119,8 +108,7 @@ pub fn Urn.add(edit self, take item: T, weight: Int) -> Handle<T> fails Refusal 
     :vacant(next) = replace(edit @slots[slot], :held(item)) else never
     @last_freed = next
     @vacancies -= 1
-    @generations.grow_to(slot + 1, 0)
-    @generations[slot] += 1
+    @ids.renew(slot)
   } else {
     @slots.push(:held(item))
     @tree.grow()
@@ -139,7 +127,7 @@ pub fn Urn.remove(edit self, handle: Handle<T>) -> Removed<T>? {
     identical(self, old self)
   }
 
-  if @has(handle) { @take_out(handle.slot) } else { none }
+  @take_out(try @slot_of(handle))
 }
 
 // Changes an item's weight. At zero it stays in the urn, but can't be drawn.
@@ -158,9 +146,9 @@ pub fn Urn.set_weight(edit self, handle: Handle<T>, weight: Int) fails Refusal {
 
   tested claim @size() == (old self).size() and @differs_only_at(handle, old self)
 
-  current = @weight(handle) else fail :no_such_item
-  check_weight(weight, @total() - current)
-  @tree.set(handle.slot, weight)
+  slot = @slot_of(handle) else fail :no_such_item
+  check_weight(weight, @total() - @tree.weight(slot))
+  @tree.set(slot, weight)
 }
 
 // Draws with replacement: returns the item that a ticket selects, and leaves it in the urn.
@@ -205,7 +193,7 @@ pub fn Urn.entries(self) -> List<Entry<T>> {
     invariant entries.size == slot - @slots[..slot].count(each => each is :vacant(_))
     invariant entries.sum(entry => entry.weight) == fenwick.sum_before(@tree.weights(), slot)
     invariant every at in 0..slot {
-      @slots[at] is :vacant(_) or any entry in entries { entry.handle.slot == at }
+      @slots[at] is :vacant(_) or any entry in entries { entry.handle == @handle_at(at) }
     }
 
     invariant every at, entry in entries {
@@ -219,8 +207,14 @@ pub fn Urn.entries(self) -> List<Entry<T>> {
 }
 
 // The handle of the item that's in a slot, or that was there last.
-inline fn Urn.handle_at(self, slot: Size) -> Handle<T> {
-  Handle { slot, generation: @generations.get(slot) else 0 }
+inline fn Urn.handle_at(self, slot: Size) -> Handle<T> { Handle { id: @ids.of(slot) } }
+
+// The slot that holds a handle's item.
+inline fn Urn.slot_of(self, handle: Handle<T>) -> Size? {
+  slot = try @ids.slot_of(handle.id)
+
+  // With no vacancies there's no need to read the slot, which in a large urn waits for memory.
+  if slot < @slots.size and (@vacancies == 0 or @slots[slot] is :held(_)) { slot } else { none }
 }
 
 inline fn Urn.entry_at(self, slot: Size) -> Entry<T>? {
@@ -264,7 +258,7 @@ pub spec fn Urn.holds(self, entry: Entry<T>) -> Bool {
 
 // An item's tickets are one run, which starts at the sum of the weights in the slots before it.
 pub spec fn Urn.first_ticket(self, handle: Handle<T>) -> Int {
-  fenwick.sum_before(@tree.weights(), handle.slot)
+  fenwick.sum_before(@tree.weights(), @slot_of(handle) else 0)
 }
 
 pub spec fn Urn.owns_ticket(self, handle: Handle<T>, ticket: Int) -> Bool {
@@ -273,9 +267,8 @@ pub spec fn Urn.owns_ticket(self, handle: Handle<T>, ticket: Int) -> Bool {
 
 // Whether a handle's item has left its slot.
 pub spec fn Urn.is_spent(self, handle: Handle<T>) -> Bool {
-  handle.slot < @slots.size
-    and not @has(handle)
-    and handle.generation <= @handle_at(handle.slot).generation
+  @ids.is_retired(handle.id)
+    or (@ids.slot_of(handle.id) is some(slot) and slot < @slots.size and @slots[slot] is :vacant(_))
 }
 
 // Every other handle finds the item and the weight that it did before, and none that was spent has

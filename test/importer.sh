@@ -43,10 +43,10 @@ END
 
 check_line 'handle = numbers.add(2, 1)'
 for misuse in \
-  'handle = urn.Handle<Int> { slot: 0, generation: 0 }' \
-  'handle = urn.Handle<Int> { ..handle, slot: 1 }' \
-  'handle.slot = 1' \
-  'handle.generation += 1'
+  'handle = urn.Handle<Int> { id: 0 }' \
+  'handle = urn.Handle<Int> { ..handle, id: 1 }' \
+  'handle.id = 1' \
+  'handle.id += 1'
 do
   if ! check_line "$misuse" 2>&1 | grep -q 'error: private-field'; then
     echo "This wasn't refused for using a private field: $misuse"
