@@ -23,14 +23,22 @@ const row_size = 8
 const light_limit = 1 << 26
 const moved = -1
 
+// Up to this many weights, a walk is quicker than a search of the whole block.
+const few = 8
+
+// Up to this many, a tree and its items are likely to be in the cache.
+const cached_size = 16_384
+
+pub type Weight = Int where it >= 0
+
 type LightBlock = [i32; block_size]
-type HeavyBlock = [Int; block_size]
+type HeavyBlock = [Weight; block_size]
 type Row = [u64; row_size]
 
 // The places after the last weight count as zeros.
 pub type Tree {
   pub readonly size: Size,
-  pub readonly total: Int,
+  pub readonly total: Weight,
   light: List<LightBlock>,
   heavy: List<Box<HeavyBlock>?>,
   levels: List<List<Row>>,
@@ -101,11 +109,11 @@ pub fn Tree.new() -> Tree {
   Tree { size: 0, total: 0, light: [], heavy: [], levels: [] }
 }
 
-pub inline fn Tree.weight(self, at: Size) -> Int {
+pub inline fn Tree.weight(self, at: Size) -> Weight {
   require at < @size
 
   weight = @light[at / block_size][at % block_size]
-  if weight != moved { return weight }
+  if weight >= 0 { return Int(weight) }
   block = @heavy[at / block_size] else never
   block.value[at % block_size]
 }
@@ -130,7 +138,7 @@ pub inline fn Tree.set(edit self, at: Size, weight: Int) {
 
   change = weight - @weight(at)
   (block, place) = (at / block_size, at % block_size)
-  if weight < light_limit and @light[block][place] != moved {
+  if weight < light_limit and @light[block][place] >= 0 {
     @light[block][place] = i32(weight)
   } else {
     set_heavy(edit @light[block], edit @heavy[block], place, weight)
@@ -140,14 +148,22 @@ pub inline fn Tree.set(edit self, at: Size, weight: Int) {
   add_to_levels(edit @levels, block, change)
 }
 
-// Returns the index of the weight that a ticket falls in.
-pub inline fn Tree.find(self, ticket: Int) -> Size {
+// Returns the index of the weight that a ticket falls in. `beside` is a list that the caller will
+// then read at that index, and only affects the speed.
+pub inline fn Tree.find<T>(self, ticket: Int, beside: [T]) -> Size {
   require 0 <= ticket < @total
   tested claim result < @size
   tested claim sum_before(@weights(), result) <= ticket < sum_before(@weights(), result + 1)
 
+  if @size <= few { return @walk(ticket) }
   (block, left) = find_block(@levels, u64(ticket))
-  if @light[block][0] != moved {
+
+  // In a large tree the block and the item both wait for memory, so have them wait together.
+  if @size > cached_size {
+    for step in 0..block_size / 4 { beside.prefetch(block * block_size + 4 * step + 2) }
+  }
+
+  if @light[block][0] >= 0 {
     return block * block_size + find_light(@light[block], i32(left))
   }
 
@@ -155,11 +171,22 @@ pub inline fn Tree.find(self, ticket: Int) -> Size {
   block * block_size + find_heavy(heavy.value, Int(left))
 }
 
+// Counts the weights whose tickets all come before this one, with no branch to mispredict.
+inline fn Tree.walk(self, ticket: Int) -> Size {
+  var sum = 0, passed: Size = 0
+  for at in 0..@size - 1 {
+    sum += @weight(at)
+    passed += Int(sum <= ticket)
+  }
+
+  passed
+}
+
 fn set_heavy(edit light: LightBlock, edit heavy: Box<HeavyBlock>?, place: Size, weight: Int) {
   require place < block_size
 
   if heavy is none {
-    heavy = Box.of(arrays.map(light, each => Int(each)))
+    heavy = Box.of(arrays.map(light, each => Weight(each)))
     light = [moved; block_size]
   }
 
@@ -236,7 +263,7 @@ inline fn find_block(levels: [List<Row>], ticket: u64) -> (Size, u64) {
 
 // Works out all of a block's running sums at once, and finds the first that's above the ticket.
 // Each pass doubles the number of weights in a sum. No sum really overflows.
-simd fn find_light(block: LightBlock, ticket: i32) -> Size {
+simd fn find_light(block: LightBlock, ticket: i32) -> u8 {
   var sums = block, earlier = [i32(0); block_size]
   for bit in 0..5 {
     span = 1 << bit
@@ -247,11 +274,11 @@ simd fn find_light(block: LightBlock, ticket: i32) -> Size {
     for at in 0..block_size { sums[at] = sums[at] +% earlier[at] }
   }
 
-  masks.first_set_bit(masks.bitmask_x32(at => sums[at] > ticket))
+  u8(masks.bitmask_x32(at => sums[at] > ticket).trailing_zeros())
 }
 
-simd fn find_heavy(block: HeavyBlock, ticket: Int) -> Size {
-  var sums = block, earlier = [0; block_size]
+simd fn find_heavy(block: HeavyBlock, ticket: Int) -> u8 {
+  var sums = arrays.map(block, each => Int(each)), earlier = [0; block_size]
   for bit in 0..5 {
     span = 1 << bit
     for at in 0..block_size {
@@ -261,5 +288,5 @@ simd fn find_heavy(block: HeavyBlock, ticket: Int) -> Size {
     for at in 0..block_size { sums[at] = sums[at] +% earlier[at] }
   }
 
-  masks.first_set_bit(masks.bitmask_x32(at => sums[at] > ticket))
+  u8(masks.bitmask_x32(at => sums[at] > ticket).trailing_zeros())
 }

@@ -10,12 +10,14 @@ fn tree_of(weights: [Int]) -> Tree {
   tree
 }
 
+fn Tree.index_of(self, ticket: Int) -> Int { @find(ticket, beside: List<Int>()) }
+
 // Tickets are dealt out in order, so each weight owns one run of them.
 fn expect_runs(tree: Tree, weights: [Int]) {
   var ticket = 0
   for at, weight in weights {
     for _ in 0..weight {
-      expect tree.find(ticket) == at
+      expect tree.index_of(ticket) == at
       ticket += 1
     }
   }
@@ -32,7 +34,7 @@ test "a node holds the sum of its span" {
 
 test "weights of zero are skipped at the start, in the middle and at the end" {
   tree = tree_of([0, 0, 2, 0, 1, 0, 0])
-  expect [tree.find(0), tree.find(1), tree.find(2)] == [2, 2, 4]
+  expect [tree.index_of(0), tree.index_of(1), tree.index_of(2)] == [2, 2, 4]
 }
 
 test "every weight can be changed, in a tree of each size up to 34" {
@@ -50,10 +52,10 @@ test "every weight can be changed, in a tree of each size up to 34" {
 test "a total of the largest Int doesn't overflow a node" {
   most = Int.max_value()
   var tree = tree_of([most - 1, 0, 1, 0])
-  expect tree.total == most and tree.find(most - 2) == 0 and tree.find(most - 1) == 2
+  expect tree.total == most and tree.index_of(most - 2) == 0 and tree.index_of(most - 1) == 2
   tree.set(0, 0)
   tree.set(2, most)
-  expect tree.find(0) == 2 and tree.find(most - 1) == 2
+  expect tree.index_of(0) == 2 and tree.index_of(most - 1) == 2
 }
 
 // The textbook tree, with a node for each weight. Node i holds the sum of the weights from
@@ -121,7 +123,7 @@ fn expect_same_as_plain(size: Int, rarity: Int, seed: Int) {
     expect tree.total == plain.total
     if plain.total == 0 { continue }
     for ticket in [0, rng.below(plain.total), plain.total - 1] {
-      expect tree.find(ticket) == plain.find(ticket)
+      expect tree.index_of(ticket) == plain.find(ticket)
     }
   }
 
@@ -129,7 +131,7 @@ fn expect_same_as_plain(size: Int, rarity: Int, seed: Int) {
   var start = 0
   for at, weight in plain.weights {
     if weight == 0 { continue }
-    expect tree.find(start) == at and tree.find(start + weight - 1) == at
+    expect tree.index_of(start) == at and tree.index_of(start + weight - 1) == at
     start += weight
   }
 }
@@ -146,14 +148,16 @@ test "a block of the heaviest light weights stays light, and one more moves just
   most = light_limit - 1
   var tree = tree_of(List.filled(64, most))
   expect tree.heavy.all(block => block is none)
-  expect tree.find(32 * most - 1) == 31 and tree.find(32 * most) == 32
+  expect tree.index_of(32 * most - 1) == 31 and tree.index_of(32 * most) == 32
 
   at = each(0, 31)
   tree.set(at, most + 1)
   expect tree.heavy.map(block => block is none) == [false, true]
   expect tree.weight(at) == most + 1 and tree.weight(31 - at) == most
-  expect tree.find(32 * most) == 31 and tree.find(32 * most + 1) == 32
+  expect tree.index_of(32 * most) == 31 and tree.index_of(32 * most + 1) == 32
 
   tree.set(at, 1)
-  expect tree.weight(at) == 1 and tree.find(31 * most) == 31 and tree.find(31 * most + 1) == 32
+  expect tree.weight(at) == 1
+    and tree.index_of(31 * most) == 31
+    and tree.index_of(31 * most + 1) == 32
 }

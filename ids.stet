@@ -25,6 +25,7 @@ pub inline fn Ids.of(self, slot: Size) -> Int { @latest.get(slot) else slot }
 
 // The slot that has this id now.
 pub inline fn Ids.slot_of(self, id: Int) -> Size? {
+  if @latest.size <= id < first_packed { return id }
   slot = if id >= 0 { unpack(id) } else { try @spare_slots.get(id) }
   if @of(slot) == id { slot } else { none }
 }

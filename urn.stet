@@ -86,7 +86,7 @@ pub inline fn Urn.weight(self, handle: Handle<T>) -> Int? { @tree.weight(try @sl
 
 // Puts an item in the urn, and returns its handle. It takes the slot that was freed last, or else
 // a new one at the end.
-pub fn Urn.add(edit self, take item: T, weight: Int) -> Handle<T> fails Refusal {
+pub inline fn Urn.add(edit self, take item: T, weight: Int) -> Handle<T> fails Refusal {
   tested claim fails == (weight < 0 or (old self).total() + weight > Int.max_value())
   tested claim if fails { identical(self, old self) }
   tested claim if succeeds {
@@ -131,7 +131,7 @@ pub fn Urn.remove(edit self, handle: Handle<T>) -> Removed<T>? {
 }
 
 // Changes an item's weight. At zero it stays in the urn, but can't be drawn.
-pub fn Urn.set_weight(edit self, handle: Handle<T>, weight: Int) fails Refusal {
+pub inline fn Urn.set_weight(edit self, handle: Handle<T>, weight: Int) fails Refusal {
   tested claim succeeds
     == ((old self).weight(handle) is some(was)
       and weight >= 0
@@ -152,7 +152,7 @@ pub fn Urn.set_weight(edit self, handle: Handle<T>, weight: Int) fails Refusal {
 }
 
 // Draws with replacement: returns the item that a ticket selects, and leaves it in the urn.
-pub fn Urn.draw(self, ticket: Int) -> Entry<T> fails Refusal {
+pub inline fn Urn.draw(self, ticket: Int) -> Entry<T> fails Refusal {
   tested claim never panics
   tested claim succeeds == (0 <= ticket < @total())
   tested claim if succeeds { @holds(result) and result.weight > 0 }
@@ -161,11 +161,11 @@ pub fn Urn.draw(self, ticket: Int) -> Entry<T> fails Refusal {
   }
 
   check_ticket(ticket, @total())
-  @entry_at(@tree.find(ticket)) else panic("a slot that has weight holds an item")
+  @entry_at(@tree.find(ticket, @slots)) else panic("a slot that has weight holds an item")
 }
 
 // Draws without replacement: takes out the item that a ticket selects, with all of its weight.
-pub fn Urn.draw_and_remove(edit self, ticket: Int) -> Removed<T> fails Refusal {
+pub inline fn Urn.draw_and_remove(edit self, ticket: Int) -> Removed<T> fails Refusal {
   tested claim never panics
   tested claim succeeds == (0 <= ticket < (old self).total())
   tested claim if fails { identical(self, old self) }
@@ -174,7 +174,7 @@ pub fn Urn.draw_and_remove(edit self, ticket: Int) -> Removed<T> fails Refusal {
   }
 
   check_ticket(ticket, @total())
-  @take_out(@tree.find(ticket))
+  @take_out(@tree.find(ticket, @slots))
 }
 
 // Lists the items in the order that tickets are dealt to them.
