@@ -143,21 +143,3 @@ test "the tree agrees with the textbook one" (size: u8, rarity: u8, seed: Int) {
 test "a deep tree agrees with the textbook one, whether large weights are common or not" {
   expect_same_as_plain(17_000, each(1, 100, Int.max_value()), seed: 1)
 }
-
-test "a block of the heaviest light weights stays light, and one more moves just that block" {
-  most = light_limit - 1
-  var tree = tree_of(List.filled(64, most))
-  expect tree.heavy.all(block => block is none)
-  expect tree.index_of(32 * most - 1) == 31 and tree.index_of(32 * most) == 32
-
-  at = each(0, 31)
-  tree.set(at, most + 1)
-  expect tree.heavy.map(block => block is none) == [false, true]
-  expect tree.weight(at) == most + 1 and tree.weight(31 - at) == most
-  expect tree.index_of(32 * most) == 31 and tree.index_of(32 * most + 1) == 32
-
-  tree.set(at, 1)
-  expect tree.weight(at) == 1
-    and tree.index_of(31 * most) == 31
-    and tree.index_of(31 * most + 1) == 32
-}

@@ -7,6 +7,7 @@ pub module
 
 must only panic explicitly
 
+import ./blocks { sum_before }
 import ./fenwick
 import ./ids { Ids }
 
@@ -56,7 +57,7 @@ pub type Urn<T: Owned> {
   ids: Ids,
   tree: fenwick.Tree,
 }
-  tested claim @tree.size == @slots.size
+  tested claim @tree.blocks.size == @slots.size
   tested claim every at, slot in @slots { slot is :held(_) or @tree.weight(at) == 0 }
   tested claim @vacancies == @slots.count(slot => slot is :vacant(_))
   tested claim @vacancies == 0 or @slots.get(@last_freed) is some(:vacant(_))
@@ -191,7 +192,7 @@ pub fn Urn.entries(self) -> List<Entry<T>> {
   var entries = List<Entry<T>>()
   for slot in 0..@slots.size {
     invariant entries.size == slot - @slots[..slot].count(each => each is :vacant(_))
-    invariant entries.sum(entry => entry.weight) == fenwick.sum_before(@tree.weights(), slot)
+    invariant entries.sum(entry => entry.weight) == sum_before(@tree.weights(), slot)
     invariant every at in 0..slot {
       @slots[at] is :vacant(_) or any entry in entries { entry.handle == @handle_at(at) }
     }
@@ -258,7 +259,7 @@ pub spec fn Urn.holds(self, entry: Entry<T>) -> Bool {
 
 // An item's tickets are one run, which starts at the sum of the weights in the slots before it.
 pub spec fn Urn.first_ticket(self, handle: Handle<T>) -> Int {
-  fenwick.sum_before(@tree.weights(), @slot_of(handle) else 0)
+  sum_before(@tree.weights(), @slot_of(handle) else 0)
 }
 
 pub spec fn Urn.owns_ticket(self, handle: Handle<T>, ticket: Int) -> Bool {

@@ -1,0 +1,162 @@
+// A list of weights, kept in blocks of 32 that are each searched with a few vector instructions.
+//
+// A block takes half the room while its weights are all light, which means that their sum would fit
+// in an i32 too. Once it's given a heavier one, its weights move out for good, to a block of Ints,
+// and each leaves a mark in its place.
+
+must not panic
+
+import arrays
+import masks
+
+part proofs/blocks
+
+pub const block_size = 32
+
+const light_limit = 1 << 26
+const moved = -1
+
+pub type Weight = Int where it >= 0
+
+type Place = Int where 0 <= it < block_size
+type LightBlock = [i32; block_size]
+type HeavyBlock = [Weight; block_size]
+
+// `weights` is what the blocks stand for. It's only in proofs, and takes no memory.
+pub type Blocks {
+  pub readonly size: Size,
+  pub readonly weights: ProofOnly<List<Int>>,
+  light: List<LightBlock>,
+  heavy: List<Box<HeavyBlock>?>,
+}
+  claim @weights.size == @size and every weight in @weights { weight >= 0 }
+  claim @light.size == blocks_for(@size) and @heavy.size == @light.size
+  claim every block in 0..@light.size { stores(@light[block], @heavy[block], @weights, block) }
+
+pub fn Blocks.new() -> Blocks {
+  claim result.size == 0
+
+  Blocks { size: 0, weights: proof_only([]), light: [], heavy: [] }
+}
+
+pub inline fn Blocks.weight(self, at: Size) -> Weight {
+  require at < @size
+  claim result == @weights[at]
+
+  weight = @light[at / block_size][at % block_size]
+  if weight >= 0 { return Int(weight) }
+  heavy = @heavy[at / block_size] else never
+  heavy.value[at % block_size]
+}
+
+// Appends a weight of zero.
+pub inline fn Blocks.grow(edit self) {
+  claim @weights == old @weights + [0]
+
+  if @size % block_size == 0 {
+    @light.push([0; block_size])
+    @heavy.push(none)
+  }
+
+  @size += 1
+  @weights = proof_only(@weights + [0])
+}
+
+pub inline fn Blocks.set(edit self, at: Size, weight: Weight) {
+  require at < @size
+  claim @weights == (old @weights).with_item_at(at, weight)
+
+  (block, place) = (at / block_size, at % block_size)
+  if weight < light_limit and @light[block][place] >= 0 {
+    @light[block][place] = i32(weight)
+  } else {
+    set_heavy(edit @light[block], edit @heavy[block], place, weight)
+  }
+
+  @weights = proof_only(@weights.with_item_at(at, weight))
+}
+
+// Returns the index of the weight that a ticket falls in, counting tickets from a block's start.
+pub inline fn Blocks.find(self, block: Size, ticket: Int) -> Size {
+  spec first = sum_before(@weights, block * block_size)
+  proved require first <= first + ticket < sum_before(@weights, (block + 1) * block_size)
+  proved require @weights.sum() <= Int.max_value()
+  claim result < @size and falls_in(@weights, result, first + ticket)
+
+  if @light[block][0] >= 0 {
+    proof light_sums(@light[block], @weights, block)
+    return block * block_size + find_light(@light[block], i32(ticket))
+  }
+
+  heavy = @heavy[block] else never
+  proof heavy_sums(heavy.value, @weights, block)
+  block * block_size + find_heavy(heavy.value, ticket)
+}
+
+fn set_heavy(edit light: LightBlock, edit heavy: Box<HeavyBlock>?, place: Place, weight: Weight) {
+  proved require heavy is not none or every each in light { each >= 0 }
+  claim if old heavy is none {
+    every each in light { each == moved }
+  } else {
+    light == old light
+  }
+
+  claim heavy is some(block) and every at in 0..block_size {
+    block.value[at] == if at == place { weight } else { stored(old light, old heavy, at) }
+  }
+
+  if heavy is none {
+    heavy = Box.of(arrays.map(light, each => Weight(each)))
+    light = [moved; block_size]
+  }
+
+  if edit heavy is some(block) { block.value[place] = weight }
+}
+
+// Works out all of a block's running sums at once, and finds the first that's above the ticket.
+// Each pass doubles the number of weights in a sum. A guard would stop these from being vector
+// additions, so they wrap, and the invariant shows that they're exact all the same.
+simd fn find_light(block: LightBlock, ticket: i32) -> u8 {
+  proved require every end in 0..=block_size { 0 <= block[..end].sum() <= i32.max_value() }
+  proved require 0 <= ticket < block.sum()
+  claim result < block_size and block[..result].sum() <= ticket < block[..result + 1].sum()
+
+  var sums = block, earlier = [i32(0); block_size]
+  for bit in 0..5 {
+    invariant every at in 0..block_size {
+      sums[at] == block[..at + 1].sum() - block[..max(at + 1 - (1 << bit), 0)].sum()
+    }
+
+    span = 1 << bit
+    for at in 0..block_size {
+      earlier[at] = if at >= span { sums[at - span] } else { 0 }
+    }
+
+    for at in 0..block_size { sums[at] = sums[at] +% earlier[at] }
+  }
+
+  u8(masks.first_set_bit(masks.bitmask_x32(at => sums[at] > ticket)))
+}
+
+// The same for a block of Ints.
+simd fn find_heavy(block: HeavyBlock, ticket: Int) -> u8 {
+  proved require every end in 0..=block_size { 0 <= block[..end].sum() <= Int.max_value() }
+  proved require 0 <= ticket < block.sum()
+  claim result < block_size and block[..result].sum() <= ticket < block[..result + 1].sum()
+
+  var sums = arrays.map(block, each => Int(each)), earlier = [0; block_size]
+  for bit in 0..5 {
+    invariant every at in 0..block_size {
+      sums[at] == block[..at + 1].sum() - block[..max(at + 1 - (1 << bit), 0)].sum()
+    }
+
+    span = 1 << bit
+    for at in 0..block_size {
+      earlier[at] = if at >= span { sums[at - span] } else { 0 }
+    }
+
+    for at in 0..block_size { sums[at] = sums[at] +% earlier[at] }
+  }
+
+  u8(masks.first_set_bit(masks.bitmask_x32(at => sums[at] > ticket)))
+}
