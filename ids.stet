@@ -13,8 +13,8 @@ const one_use = 1 << 32
 
 // `latest` only reaches as far as the last slot that has been reused.
 pub type Ids { latest: List<Int>, spare_slots: Map<Int, Size>, last_spare: Int }
-  tested claim @last_spare <= 0
-  tested claim every slot, id in @latest {
+  claim @last_spare <= 0
+  claim every slot, id in @latest {
     if id < 0 { id >= @last_spare and @spare_slots.get(id) == slot } else { unpack(id) == slot }
   }
 
@@ -38,10 +38,18 @@ pub spec fn Ids.is_retired(self, id: Int) -> Bool {
 
 // Gives a slot an id that no slot has had.
 pub fn Ids.renew(edit self, slot: Size) {
-  tested claim (old self).slot_of(@of(slot)) is none and not (old self).is_retired(@of(slot))
-  tested claim @is_retired((old self).of(slot))
+  require slot < first_packed
+  claim (old self).slot_of(@of(slot)) is none and not (old self).is_retired(@of(slot))
+  claim @slot_of(@of(slot)) == slot and @is_retired((old self).of(slot))
+  claim every other: Size { other == slot or @of(other) == (old self).of(other) }
+  claim every id: Int {
+    id == @of(slot)
+      or id == (old self).of(slot)
+      or (@slot_of(id) == (old self).slot_of(id)
+        and (@is_retired(id) or not (old self).is_retired(id)))
+  }
 
-  for unused in @latest.size..=slot { @latest.push(unused) }
+  for unused in @latest.size..slot + 1 { @latest.push(unused) }
 
   id = @latest[slot]
   if 0 <= id < one_use {

@@ -4,7 +4,7 @@ import ./urn { Handle, Urn }
 
 // Across all the tickets, an item is drawn exactly as many times as it weighs.
 pub fn tickets_won(letters: Urn<Text>, handle: Handle<Text>) -> Int {
-  tested claim succeeds and result == (letters.weight(handle) else 0)
+  claim succeeds and result == (letters.weight(handle) else 0)
 
   spec weight = letters.weight(handle) else 0
   var wins = 0
@@ -21,11 +21,7 @@ pub fn tickets_won(letters: Urn<Text>, handle: Handle<Text>) -> Int {
 // ticket draws. The walk runs off the end exactly when the draw is refused.
 pub fn walk(letters: Urn<Text>, ticket: Int) -> Handle<Text>? {
   require ticket >= 0
-  tested claim if letters.draw(ticket) returns drawn {
-    result == drawn.handle
-  } else {
-    result is none
-  }
+  claim if letters.draw(ticket) returns drawn { result == drawn.handle } else { result is none }
 
   entries = letters.entries()
   var left = ticket
@@ -47,8 +43,8 @@ pub type Change =
 
 // Once an item is drawn without replacement, its handle finds nothing, whatever happens next.
 pub fn draw_then_change(edit letters: Urn<Text>, ticket: Int, changes: [Change]) -> Handle<Text> {
-  tested claim succeeds == (0 <= ticket < (old letters).total())
-  tested claim if succeeds { not letters.has(result) }
+  claim succeeds == (0 <= ticket < (old letters).total())
+  claim if succeeds { not letters.has(result) }
 
   handle = letters.draw_and_remove(ticket).handle
   for change in changes {
@@ -67,7 +63,7 @@ pub fn add_twice(
   between: [Change],
   second: (Text, Int),
 ) -> (Handle<Text>, Handle<Text>) {
-  tested claim if succeeds { result.0 != result.1 }
+  claim if succeeds { result.0 != result.1 }
 
   handle = letters.add(first.0, first.1)
   for change in between {

@@ -50,23 +50,39 @@ Refusal is Shown {
 type Slot<T: Owned> = held(T) | vacant(Size)
 
 // Each slot's weight is in the tree, at the same index. A vacant slot weighs zero.
+// `chain` lists the vacant slots, oldest first. It's only in proofs, and takes no memory.
 pub type Urn<T: Owned> {
   slots: List<Slot<T>>,
   vacancies: Size,
   last_freed: Size,
+  chain: ProofOnly<List<Size>>,
   ids: Ids,
   tree: fenwick.Tree,
 }
-  tested claim @tree.blocks.size == @slots.size
-  tested claim every at, slot in @slots { slot is :held(_) or @tree.weight(at) == 0 }
-  tested claim @vacancies == @slots.count(slot => slot is :vacant(_))
-  tested claim @vacancies == 0 or @slots.get(@last_freed) is some(:vacant(_))
+  claim @tree.blocks.size == @slots.size
+  claim every at, slot in @slots { slot is :held(_) or @tree.weight(at) == 0 }
+  claim @vacancies == @slots.count(slot => slot is :vacant(_))
+  // The chain has each vacant slot once.
+  claim @chain.size == @vacancies and (@vacancies == 0 or @chain[@vacancies - 1] == @last_freed)
+  claim every j, at in @chain {
+    at < @slots.size and @slots[at] is :vacant(link) and (j == 0 or link == @chain[j - 1])
+  }
+  claim every j in 0..@chain.size {
+    every i in 0..j { @chain[i] != @chain[j] }
+  }
 
 pub fn Urn.new() -> Urn<T> {
-  tested claim result.total() == 0 and result.size() == 0
-  tested claim every handle: Handle<T> { not result.has(handle) }
+  claim result.total() == 0 and result.size() == 0
+  claim every handle: Handle<T> { not result.has(handle) }
 
-  Urn { slots: [], vacancies: 0, last_freed: 0, ids: Ids.new(), tree: fenwick.Tree.new() }
+  Urn {
+    slots: [],
+    vacancies: 0,
+    last_freed: 0,
+    chain: proof_only([]),
+    ids: Ids.new(),
+    tree: fenwick.Tree.new(),
+  }
 }
 
 // The sum of the weights, which is also the number of tickets.
@@ -75,7 +91,11 @@ pub fn Urn.total(self) -> Int { @tree.total }
 // The number of items, including those that weigh zero.
 pub fn Urn.size(self) -> Int { @slots.size - @vacancies }
 
-pub fn Urn.has(self, handle: Handle<T>) -> Bool { @slot_of(handle) is not none }
+pub fn Urn.has(self, handle: Handle<T>) -> Bool {
+  claim result == (@get(handle) is not none)
+
+  @slot_of(handle) is not none
+}
 
 // Returns the item itself and not a copy, so "if edit urn.get(handle) is some(item)" can change it.
 pub fn Urn.get(self, handle: Handle<T>) -> edit T? {
@@ -88,27 +108,29 @@ pub inline fn Urn.weight(self, handle: Handle<T>) -> Int? { @tree.weight(try @sl
 // Puts an item in the urn, and returns its handle. It takes the slot that was freed last, or else
 // a new one at the end.
 pub inline fn Urn.add(edit self, take item: T, weight: Int) -> Handle<T> fails Refusal {
-  tested claim fails == (weight < 0 or (old self).total() + weight > Int.max_value())
-  tested claim if fails { identical(self, old self) }
-  tested claim if succeeds {
+  claim fails == (weight < 0 or (old self).total() + weight > Int.max_value())
+  claim if fails { identical(self, old self) }
+  claim if succeeds {
     identical(@get(result), some(old item))
       and @weight(result) == weight
       and @total() == (old self).total() + weight
       and @size() == (old self).size() + 1
   }
 
-  tested claim if succeeds {
+  claim if succeeds {
     not (old self).has(result) and not (old self).is_spent(result)
   }
 
-  tested claim if succeeds { @differs_only_at(result, old self) }
+  claim if succeeds { @differs_only_at(result, old self) }
 
   check_weight(weight, @total())
   slot = if @vacancies > 0 { @last_freed } else { @slots.size }
   if @vacancies > 0 {
-    :vacant(next) = replace(edit @slots[slot], :held(item)) else never
+    :vacant(next) =
+      replace(edit @slots[slot], :held(item)) else panic("the chain's slots are vacant")
     @last_freed = next
     @vacancies -= 1
+    @chain = proof_only(@chain[..@vacancies])
     @ids.renew(slot)
   } else {
     @slots.push(:held(item))
@@ -121,8 +143,8 @@ pub inline fn Urn.add(edit self, take item: T, weight: Int) -> Handle<T> fails R
 
 // Takes an item out of the urn, or returns none if it isn't there.
 pub fn Urn.remove(edit self, handle: Handle<T>) -> Removed<T>? {
-  tested claim (result is not none) == (old self).has(handle)
-  tested claim if result is some(removed) {
+  claim (result is not none) == (old self).has(handle)
+  claim if result is some(removed) {
     removed.handle == handle and @is_without(removed, old self)
   } else {
     identical(self, old self)
@@ -133,19 +155,19 @@ pub fn Urn.remove(edit self, handle: Handle<T>) -> Removed<T>? {
 
 // Changes an item's weight. At zero it stays in the urn, but can't be drawn.
 pub inline fn Urn.set_weight(edit self, handle: Handle<T>, weight: Int) fails Refusal {
-  tested claim succeeds
+  claim succeeds
     == ((old self).weight(handle) is some(was)
       and weight >= 0
       and (old self).total() - was + weight <= Int.max_value())
-  tested claim if fails { identical(self, old self) }
-  tested claim if succeeds {
+  claim if fails { identical(self, old self) }
+  claim if succeeds {
     @weight(handle) == weight
       and identical(@get(handle), (old self).get(handle))
       and (old self).weight(handle) is some(was)
       and @total() == (old self).total() - was + weight
   }
 
-  tested claim @size() == (old self).size() and @differs_only_at(handle, old self)
+  claim @size() == (old self).size() and @differs_only_at(handle, old self)
 
   slot = @slot_of(handle) else fail :no_such_item
   check_weight(weight, @total() - @tree.weight(slot))
@@ -154,10 +176,10 @@ pub inline fn Urn.set_weight(edit self, handle: Handle<T>, weight: Int) fails Re
 
 // Draws with replacement: returns the item that a ticket selects, and leaves it in the urn.
 pub inline fn Urn.draw(self, ticket: Int) -> Entry<T> fails Refusal {
-  tested claim never panics
-  tested claim succeeds == (0 <= ticket < @total())
-  tested claim if succeeds { @holds(result) and result.weight > 0 }
-  tested claim if succeeds {
+  claim never panics
+  claim succeeds == (0 <= ticket < @total())
+  claim if succeeds { @holds(result) and result.weight > 0 }
+  claim if succeeds {
     every handle: Handle<T> { (handle == result.handle) == @owns_ticket(handle, ticket) }
   }
 
@@ -167,10 +189,10 @@ pub inline fn Urn.draw(self, ticket: Int) -> Entry<T> fails Refusal {
 
 // Draws without replacement: takes out the item that a ticket selects, with all of its weight.
 pub inline fn Urn.draw_and_remove(edit self, ticket: Int) -> Removed<T> fails Refusal {
-  tested claim never panics
-  tested claim succeeds == (0 <= ticket < (old self).total())
-  tested claim if fails { identical(self, old self) }
-  tested claim if succeeds {
+  claim never panics
+  claim succeeds == (0 <= ticket < (old self).total())
+  claim if fails { identical(self, old self) }
+  claim if succeeds {
     result.handle == (old self).draw(ticket).handle and @is_without(result, old self)
   }
 
@@ -180,12 +202,12 @@ pub inline fn Urn.draw_and_remove(edit self, ticket: Int) -> Removed<T> fails Re
 
 // Lists the items in the order that tickets are dealt to them.
 pub fn Urn.entries(self) -> List<Entry<T>> {
-  tested claim result.size == @size() and result.sum(entry => entry.weight) == @total()
-  tested claim every handle: Handle<T> {
+  claim result.size == @size() and result.sum(entry => entry.weight) == @total()
+  claim every handle: Handle<T> {
     @has(handle) == any entry in result { entry.handle == handle }
   }
 
-  tested claim every at, entry in result {
+  claim every at, entry in result {
     @holds(entry) and @first_ticket(entry.handle) == result[..at].sum(earlier => earlier.weight)
   }
 
@@ -212,6 +234,13 @@ inline fn Urn.handle_at(self, slot: Size) -> Handle<T> { Handle { id: @ids.of(sl
 
 // The slot that holds a handle's item.
 inline fn Urn.slot_of(self, handle: Handle<T>) -> Size? {
+  claim result
+    == if @ids.slot_of(handle.id) is some(at) and at < @slots.size and @slots[at] is :held(_) {
+      some(at)
+    } else {
+      none
+    }
+
   slot = try @ids.slot_of(handle.id)
 
   // With no vacancies there's no need to read the slot, which in a large urn waits for memory.
@@ -227,6 +256,8 @@ inline fn Urn.entry_at(self, slot: Size) -> Entry<T>? {
 
 inline fn Urn.take_out(edit self, slot: Size) -> Removed<T> {
   require slot < @slots.size
+  proved require @slots[slot] is :held(_)
+  claim result.handle == (old self).handle_at(slot) and @is_without(result, old self)
 
   (handle, weight) = (@handle_at(slot), @tree.weight(slot))
   @tree.set(slot, 0)
@@ -234,6 +265,7 @@ inline fn Urn.take_out(edit self, slot: Size) -> Removed<T> {
     replace(edit @slots[slot], :vacant(@last_freed)) else panic("the slot holds an item")
   @last_freed = slot
   @vacancies += 1
+  @chain = proof_only(@chain + [slot])
   Removed { handle, item, weight }
 }
 
