@@ -186,13 +186,13 @@ simd fn add_to_levels(
   for level, edit rows in levels {
     invariant at == place_above(changed, level)
       and at < places(old levels, blocks_for(was.size), level)
-    invariant every done in 0..level { levels[done].size == (old levels)[done].size }
+
+    // The levels below this one are up to date.
     invariant every done in 0..level { holds_sums(levels[done], done, now) }
 
     proof one_row_changes(was, changed, change, level, rows.size)
     proof spans_fit(now, level, at / row_size)
     add_to_row(edit rows[at / row_size], at % row_size, change)
-    prove holds_sums(rows, level, now)
     at /= row_size
   }
 }
@@ -212,9 +212,7 @@ fn make_room(
 
   var at = block, level = 0
   while at > 0 {
-    invariant 0 <= level <= levels.size and levels.size == old levels.size
     invariant at == places(old levels, block, level)
-    invariant at > 0 or block == 0
     invariant every i, rows in levels {
       holds_sums(rows, i, weights) and rows.size == (old levels)[i].size + Int(i < level)
     }

@@ -28,13 +28,9 @@ spec fn stores(light: LightBlock, heavy: Box<HeavyBlock>?, weights: [Int], block
   }
 }
 
-pub proof fn sums_rise(weights: [Int], low: Int, high: Int) {
+proof fn sums_rise(weights: [Int], low: Int, high: Int) {
   require low <= high, every weight in weights { weight >= 0 }
   claim 0 <= sum_before(weights, low) <= sum_before(weights, high) <= weights.sum()
-}
-
-proof fn sum_steps(weights: [Int], at: Int) {
-  claim sum_before(weights, at + 1) == sum_before(weights, at) + (weights.get(at) else 0)
 }
 
 proof fn light_sums(light: LightBlock, weights: [Int], block: Size) {
@@ -43,8 +39,6 @@ proof fn light_sums(light: LightBlock, weights: [Int], block: Size) {
     light[..end].sum()
         == sum_before(weights, block * block_size + end) - sum_before(weights, block * block_size)
       and 0 <= light[..end].sum() <= end * (light_limit - 1)
-  } by {
-    sum_steps(weights, block * block_size + end - 1)
   }
 }
 
@@ -56,7 +50,6 @@ proof fn heavy_sums(heavy: HeavyBlock, weights: [Int], block: Size) {
         == sum_before(weights, block * block_size + end) - sum_before(weights, block * block_size)
       and 0 <= heavy[..end].sum() <= weights.sum()
   } by {
-    sum_steps(weights, block * block_size + end - 1)
     sums_rise(weights, block * block_size, block * block_size + end)
   }
 }

@@ -82,9 +82,7 @@ proof fn tickets_rise(weights: [Int], level: Int, low: Int, high: Int) {
     <= first_ticket(weights, level, high)
     <= weights.sum()
 
-  if level <= 0 {
-    blocks.sums_rise(weights, low * block_size, high * block_size)
-  } else {
+  if level > 0 {
     tickets_rise(weights, level - 1, low * row_size, high * row_size)
   }
 }
@@ -121,7 +119,6 @@ proof fn spans_at_the_end(levels: [List<Row>], weights: [Int], level: Int) {
           == if span_start(node) == 0 { weights.sum() } else { 0 })
   } by {
     level_is_spanned(levels, weights, level, count / row_size * row_size + node + 1)
-    level_is_spanned(levels, weights, level, count / row_size * row_size + span_start(node))
   }
 }
 
@@ -143,7 +140,6 @@ proof fn zero_changes_no_row(levels: [List<Row>], weights: [Int]) {
     }
   } by {
     zero_moves_no_ticket(weights, level, row * row_size + node + 1)
-    zero_moves_no_ticket(weights, level, row * row_size + span_start(node))
   }
 }
 
@@ -151,10 +147,7 @@ proof fn zero_changes_no_row(levels: [List<Row>], weights: [Int]) {
 pub proof fn is_shallow(tree: Tree) {
   claim tree.levels.is_empty() or 3 * tree.levels.size < tree.blocks.size.bit_width()
 
-  if not tree.levels.is_empty() {
-    places_shrink(tree.levels, blocks_for(tree.blocks.size), 0)
-    division_drops_bits(tree.blocks.size - 1)
-  }
+  if not tree.levels.is_empty() { places_shrink(tree.levels, blocks_for(tree.blocks.size), 0) }
 }
 
 proof fn places_shrink(levels: [List<Row>], block_count: Size, level: Int) {
@@ -164,12 +157,5 @@ proof fn places_shrink(levels: [List<Row>], block_count: Size, level: Int) {
   spec last = Size(places(levels, block_count, level) - 1)
   claim last.bit_width() > 3 * (levels.size - level - 1)
 
-  division_drops_bits(last)
   if level + 1 < levels.size { places_shrink(levels, block_count, level + 1) }
-}
-
-proof fn division_drops_bits(n: Size) {
-  claim n < row_size or (n / row_size).bit_width() == n.bit_width() - 3 by bits
-  claim n < block_size or (n / block_size).bit_width() == n.bit_width() - 5 by bits
-  claim n.bit_width() <= (n + 1).bit_width() by bits
 }
