@@ -6,7 +6,6 @@
 
 must not panic
 
-import arrays
 import masks
 
 part proofs/blocks
@@ -106,7 +105,9 @@ fn set_heavy(edit light: LightBlock, edit heavy: Box<HeavyBlock>?, place: Place,
   }
 
   if heavy is none {
-    heavy = Box.of(arrays.map(light, each => Weight(each)))
+    var widened: HeavyBlock = [0; block_size]
+    for at in 0..block_size { widened[at] = Weight(light[at]) }
+    heavy = Box.of(widened)
     light = [moved; block_size]
   }
 
@@ -144,7 +145,8 @@ simd fn find_heavy(block: HeavyBlock, ticket: Int) -> u8 {
   proved require 0 <= ticket < block.sum()
   claim result < block_size and block[..result].sum() <= ticket < block[..result + 1].sum()
 
-  var sums = arrays.map(block, each => Int(each)), earlier = [0; block_size]
+  var sums = [0; block_size], earlier = [0; block_size]
+  for at in 0..block_size { sums[at] = block[at] }
   for bit in 0..5 {
     invariant every at in 0..block_size {
       sums[at] == block[..at + 1].sum() - block[..max(at + 1 - (1 << bit), 0)].sum()
