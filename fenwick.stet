@@ -71,9 +71,9 @@ pub inline fn Tree.set(edit self, at: Size, weight: Int) {
   add_to_levels(edit @levels, at, change, proof_only(old @blocks.weights))
 }
 
-// Returns the index of the weight that a ticket falls in. `beside` is a list that the caller will
-// then read at that index, and only affects the speed.
-pub inline fn Tree.find<T>(self, ticket: Int, beside: [T]) -> Size {
+// Returns the index of the weight that a ticket falls in. A large tree calls `prefetch` with the
+// first index of that weight's block as soon as it's known, so that the caller can load its items.
+pub inline fn Tree.find(self, ticket: Int, prefetch: pure fn(Size)) -> Size {
   require 0 <= ticket < @total
   claim result < @blocks.size and falls_in(@weights(), result, ticket)
   claim terminates
@@ -82,9 +82,7 @@ pub inline fn Tree.find<T>(self, ticket: Int, beside: [T]) -> Size {
   (block, left) = @find_block(ticket)
 
   // In a large tree the block and the item both wait for memory, so have them wait together.
-  if @blocks.size > cached_size {
-    for step in 0..block_size / 4 { beside.prefetch(block * block_size + 4 * step + 2) }
-  }
+  if @blocks.size > cached_size { prefetch(block * block_size) }
 
   @blocks.find(block, left)
 }

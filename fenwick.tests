@@ -10,7 +10,9 @@ fn tree_of(weights: [Int]) -> Tree {
   tree
 }
 
-fn Tree.index_of(self, ticket: Int) -> Int { @find(ticket, beside: List<Int>()) }
+fn Tree.index_of(self, ticket: Int) -> Int {
+  @find(ticket, _ => {})
+}
 
 // Tickets are dealt out in order, so each weight owns one run of them.
 fn expect_runs(tree: Tree, weights: [Int]) {

@@ -7,7 +7,7 @@ pub module
 
 must only panic explicitly
 
-import ./blocks { sum_before }
+import ./blocks { block_size, sum_before }
 import ./fenwick
 import ./ids { Ids }
 
@@ -47,7 +47,12 @@ Refusal is Shown {
 
 // The vacant slots make a chain, in which each has the index of the one that was freed before it.
 // The last one's link means nothing.
-type Slot<T: Owned> = held(T) | vacant(Size)
+type Contents<T: Owned> = held(T) | vacant(Size)
+
+// `marker` takes no memory. Prefetching it fetches one cache line, however large the item is.
+type Slot<T: Owned> { marker: [u8; 0] = [], contents: Contents<T> }
+
+fn Slot.is_held(self) -> Bool { @contents is :held(_) }
 
 // Each slot's weight is in the tree, at the same index. A vacant slot weighs zero.
 // `chain` lists the vacant slots, oldest first. It's only in proofs, and takes no memory.
@@ -60,12 +65,12 @@ pub type Urn<T: Owned> {
   tree: fenwick.Tree,
 }
   claim @tree.blocks.size == @slots.size
-  claim every at, slot in @slots { slot is :held(_) or @tree.weight(at) == 0 }
-  claim @vacancies == @slots.count(slot => slot is :vacant(_))
+  claim every at, slot in @slots { slot.is_held() or @tree.weight(at) == 0 }
+  claim @vacancies == @slots.count(slot => slot.contents is :vacant(_))
   // The chain has each vacant slot once.
   claim @chain.size == @vacancies and (@vacancies == 0 or @chain[@vacancies - 1] == @last_freed)
   claim every j, at in @chain {
-    at < @slots.size and @slots[at] is :vacant(link) and (j == 0 or link == @chain[j - 1])
+    at < @slots.size and @slots[at].contents is :vacant(link) and (j == 0 or link == @chain[j - 1])
   }
   claim every j in 0..@chain.size {
     every i in 0..j { @chain[i] != @chain[j] }
@@ -100,7 +105,7 @@ pub fn Urn.has(self, handle: Handle<T>) -> Bool {
 // Returns the item itself and not a copy, so "if edit urn.get(handle) is some(item)" can change it.
 pub fn Urn.get(self, handle: Handle<T>) -> edit T? {
   slot = try @slot_of(handle)
-  if edit @slots[slot] is :held(item) { item } else { none }
+  if edit @slots[slot].contents is :held(item) { item } else { none }
 }
 
 pub inline fn Urn.weight(self, handle: Handle<T>) -> Int? { @tree.weight(try @slot_of(handle)) }
@@ -127,13 +132,13 @@ pub inline fn Urn.add(edit self, take item: T, weight: Int) -> Handle<T> fails R
   slot = if @vacancies > 0 { @last_freed } else { @slots.size }
   if @vacancies > 0 {
     :vacant(next) =
-      replace(edit @slots[slot], :held(item)) else panic("the chain's slots are vacant")
+      replace(edit @slots[slot].contents, :held(item)) else panic("the chain's slots are vacant")
     @last_freed = next
     @vacancies -= 1
     @chain = proof_only(@chain[..@vacancies])
     @ids.renew(slot)
   } else {
-    @slots.push(:held(item))
+    @slots.push(Slot { contents: :held(item) })
     @tree.grow()
   }
 
@@ -184,7 +189,7 @@ pub inline fn Urn.draw(self, ticket: Int) -> Entry<T> fails Refusal {
   }
 
   check_ticket(ticket, @total())
-  @entry_at(@tree.find(ticket, @slots)) else panic("a slot that has weight holds an item")
+  @entry_at(@find(ticket)) else panic("a slot that has weight holds an item")
 }
 
 // Draws without replacement: takes out the item that a ticket selects, with all of its weight.
@@ -197,7 +202,7 @@ pub inline fn Urn.draw_and_remove(edit self, ticket: Int) -> Removed<T> fails Re
   }
 
   check_ticket(ticket, @total())
-  @take_out(@tree.find(ticket, @slots))
+  @take_out(@find(ticket))
 }
 
 // Lists the items in the order that tickets are dealt to them.
@@ -213,10 +218,10 @@ pub fn Urn.entries(self) -> List<Entry<T>> {
 
   var entries = List<Entry<T>>()
   for slot in 0..@slots.size {
-    invariant entries.size == slot - @slots[..slot].count(each => each is :vacant(_))
+    invariant entries.size == slot - @slots[..slot].count(each => each.contents is :vacant(_))
     invariant entries.sum(entry => entry.weight) == sum_before(@tree.weights(), slot)
     invariant every at in 0..slot {
-      @slots[at] is :vacant(_) or any entry in entries { entry.handle == @handle_at(at) }
+      @slots[at].contents is :vacant(_) or any entry in entries { entry.handle == @handle_at(at) }
     }
 
     invariant every at, entry in entries {
@@ -235,7 +240,7 @@ inline fn Urn.handle_at(self, slot: Size) -> Handle<T> { Handle { id: @ids.of(sl
 // The slot that holds a handle's item.
 inline fn Urn.slot_of(self, handle: Handle<T>) -> Size? {
   claim result
-    == if @ids.slot_of(handle.id) is some(at) and at < @slots.size and @slots[at] is :held(_) {
+    == if @ids.slot_of(handle.id) is some(at) and at < @slots.size and @slots[at].is_held() {
       some(at)
     } else {
       none
@@ -244,25 +249,39 @@ inline fn Urn.slot_of(self, handle: Handle<T>) -> Size? {
   slot = try @ids.slot_of(handle.id)
 
   // With no vacancies there's no need to read the slot, which in a large urn waits for memory.
-  if slot < @slots.size and (@vacancies == 0 or @slots[slot] is :held(_)) { slot } else { none }
+  if slot < @slots.size and (@vacancies == 0 or @slots[slot].is_held()) { slot } else { none }
+}
+
+// The slot that a ticket selects.
+inline fn Urn.find(self, ticket: Int) -> Size {
+  require 0 <= ticket < @total()
+
+  @tree.find(ticket, first => @prefetch_block(first))
+}
+
+// Starts to load the block of slots that begins at `first`, unless it's a short one at the end.
+// Every other slot is enough to reach all the cache lines of a block of Ints or Texts.
+inline fn Urn.prefetch_block(self, first: Size) {
+  if first > @slots.size - block_size { return }
+  for pair in 0..block_size / 2 { @slots[first + 2 * pair + 1].marker.prefetch(0) }
 }
 
 inline fn Urn.entry_at(self, slot: Size) -> Entry<T>? {
   require slot < @slots.size
 
-  :held(item) = @slots[slot] else return none
+  :held(item) = @slots[slot].contents else return none
   Entry { handle: @handle_at(slot), item, weight: @tree.weight(slot) }
 }
 
 inline fn Urn.take_out(edit self, slot: Size) -> Removed<T> {
   require slot < @slots.size
-  proved require @slots[slot] is :held(_)
+  proved require @slots[slot].is_held()
   claim result.handle == (old self).handle_at(slot) and @is_without(result, old self)
 
   (handle, weight) = (@handle_at(slot), @tree.weight(slot))
   @tree.set(slot, 0)
   :held(item) =
-    replace(edit @slots[slot], :vacant(@last_freed)) else panic("the slot holds an item")
+    replace(edit @slots[slot].contents, :vacant(@last_freed)) else panic("the slot holds an item")
   @last_freed = slot
   @vacancies += 1
   @chain = proof_only(@chain + [slot])
@@ -301,7 +320,9 @@ pub spec fn Urn.owns_ticket(self, handle: Handle<T>, ticket: Int) -> Bool {
 // Whether a handle's item has left its slot.
 pub spec fn Urn.is_spent(self, handle: Handle<T>) -> Bool {
   @ids.is_retired(handle.id)
-    or (@ids.slot_of(handle.id) is some(slot) and slot < @slots.size and @slots[slot] is :vacant(_))
+    or (@ids.slot_of(handle.id) is some(slot)
+      and slot < @slots.size
+      and @slots[slot].contents is :vacant(_))
 }
 
 // Every other handle finds the item and the weight that it did before, and none that was spent has

@@ -32,3 +32,12 @@ test "handles still work once a slot has been reused billions of times" {
 
   expect spent[5].id < 0
 }
+
+test "an urn that's large enough to prefetch draws from its last block, however full that is" {
+  size = 17_024 + each(0, 1, block_size - 1)
+  var numbers = Urn<Int>.new()
+  for n in 0..size { _ = numbers.add(n, 1) }
+  for last in reverse size - 2 * block_size..size {
+    expect numbers.draw(last).item == last and numbers.draw_and_remove(last).item == last
+  }
+}
