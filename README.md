@@ -60,11 +60,14 @@ Nanoseconds a call on one machine, with random tickets and handles, from bench/m
 
 | Items | `draw` | `set_weight` | `draw_and_remove` |
 |-:|-:|-:|-:|
-| 1,000 | 20 | 20 | 50 |
-| 100,000 | 60 | 40 | 110 |
-| 10,000,000 | 400 | 170 | 780 |
+| 1,000 | 20 | 15 | 50 |
+| 100,000 | 40 | 15 | 80 |
+| 1,000,000 | 80 | 50 | 150 |
+| 10,000,000 | 200 | 155 | 360 |
 
-Filling a large urn takes about 20 ns an item.
+Filling a large urn takes about 20 ns an item. bench/load.stet times whole simulations and shuffles, and bench/corners.stet times tiny urns, huge weights, large items and reused slots.
+
+The Fenwick tree is over blocks of 32 weights, and is stored in rows of one cache line. A weight takes about 4.5 bytes with its share of the tree, and a handle takes 8. Once a block is given a weight of 2^26 or more, each of its weights takes 8 bytes more. Reusing a slot adds 8 bytes for it and for each slot before it, the first time.
 
 ## What's proved
 - Across all tickets, each item is drawn exactly as many times as it weighs, so one that weighs zero never is.
@@ -73,9 +76,9 @@ Filling a large urn takes about 20 ns an item.
 - Adding, reweighting or removing an item does that, and leaves every other item and its weight as they were.
 - An item that's drawn without replacement leaves with all of its weight, and its handle finds nothing, whatever is added, reweighted or removed later.
 - Two adds to an urn never return equal handles, whatever is added, reweighted or removed between them.
-- With n slots, finding a ticket in the tree or changing a weight in it takes at most log2(n) + 1 passes of a loop.
+- With n slots, the tree has at most log2(n) / 3 levels, and finding a ticket or changing a weight in it always ends. That those visit just one row on each level and one block isn't claimed.
 - No index is out of range, and no sum of weights overflows.
 
-The claims are in urn.stet and fenwick.stet. The rules that span several calls are in proved.stet, where they're checked for an urn of Text. The rest are checked for Int too.
+The claims are in urn.stet, fenwick.stet, blocks.stet and ids.stet, and the one on levels is in proofs/fenwick.stet. The rules that span several calls are in proved.stet. Those and the claims on `entries()` are checked for an urn of Text, and the rest for Int too.
 
-**Only tested,** by examples and against a plain list: which `Refusal` a refused call gives, the order and reuse of slots, edits made through `get`, and handles as keys of maps and sets. test/importer.sh runs the tests in tests/ and the examples in a separate program that imports the package, and checks that such a program can't make up a handle or alter one. The time that a whole call takes is only measured. Nothing can check that your tickets are uniform.
+**Only tested,** by examples and against a plain list: which `Refusal` a refused call gives, the order and reuse of slots, edits made through `get`, and handles as keys of maps and sets. fenwick.tests compares the tree with a textbook one, and test/load.sh checks that an optimized build makes the same draws as that did. test/importer.sh runs the tests in tests/ and the examples in a separate program that imports the package, and checks that such a program can't make up a handle or alter one. Time and memory are only measured. Nothing can check that your tickets are uniform.
