@@ -23,8 +23,6 @@
    imports it.
 
 ## Other rules
-- If several refusals apply, `:no_weight_left` comes before `:ticket_out_of_range`, and
-  `:no_such_item` before a bad weight.
 - A refused `add` doesn't hand its item back. That matters only for an item that can't be copied,
   and a caller can test the weight against `total()` first.
 - Equal items that are added separately are separate entries, each with its own handle and weight.

@@ -45,15 +45,15 @@ Two handles from one urn are equal exactly when they came from the same `add`, e
 
 **Order.** Tickets are dealt slot by slot. A new item takes the slot that was freed last, or else a new one at the end, so the same calls and tickets always give the same draws. The urn keeps as many slots as the most items that it has held at once.
 
-**Refusals.** A refused call fails with a `Refusal`, and leaves the urn as it was.
+**Refusals.** A refused call fails with a `Refusal`, and leaves the urn as it was. If several of these apply, it gives the first.
 
 | Refusal | When |
 |-|-|
 | `:no_weight_left` | A draw when the total is zero |
 | `:ticket_out_of_range` | A ticket that's negative, or isn't below the total |
+| `:no_such_item` | `set_weight` for an item that isn't in the urn |
 | `:negative_weight` | A weight below zero |
 | `:total_overflow` | A change that would take the total past 2^63 - 1 |
-| `:no_such_item` | `set_weight` for an item that isn't in the urn |
 
 ## Speed
 Nanoseconds a call on one machine, with random tickets and handles, from bench/main.stet:
@@ -73,6 +73,7 @@ The Fenwick tree is over blocks of 32 weights, and is stored in rows of one cach
 - Across all tickets, each item is drawn exactly as many times as it weighs, so one that weighs zero never is.
 - Every draw agrees with walking through `entries()` and subtracting weights from the ticket. `entries()` lists just the items in the urn, and their weights add up to `total()`.
 - A draw is refused exactly when its ticket is out of range, as every ticket is when no weight is left. A change is refused exactly when its weight is negative, it would overflow the total, or its item isn't there. A refusal changes nothing.
+- A refused call gives the `Refusal` that the table above says, and the first there if several apply.
 - Adding, reweighting or removing an item does that, and leaves every other item and its weight as they were.
 - An item that's drawn without replacement leaves with all of its weight, and its handle finds nothing, whatever is added, reweighted or removed later.
 - Two adds to an urn never return equal handles, whatever is added, reweighted or removed between them.
@@ -81,4 +82,4 @@ The Fenwick tree is over blocks of 32 weights, and is stored in rows of one cach
 
 The claims are in urn.stet, fenwick.stet, blocks.stet and ids.stet, and the one on levels is in proofs/fenwick.stet. The rules that span several calls are in proved.stet. Those and the claims on `entries` and `remove` are checked for an urn of Text, and the rest for Int too.
 
-**Only tested,** by examples and against a plain list: which `Refusal` a refused call gives, the order and reuse of slots, edits made through `get`, and handles as keys of maps and sets. fenwick.tests compares the tree with a textbook one, and test/load.sh checks that an optimized build makes the same draws as that did. test/importer.sh runs the tests in tests/ and the examples in a separate program that imports the package, and checks that such a program can't make up a handle or alter one. Time and memory are only measured. Nothing can check that your tickets are uniform.
+**Only tested,** by examples and against a plain list: the order and reuse of slots, edits made through `get`, and handles as keys of maps and sets. fenwick.tests compares the tree with a textbook one, and test/load.sh checks that an optimized build makes the same draws as that did. test/importer.sh runs the tests in tests/ and the examples in a separate program that imports the package, and checks that such a program can't make up a handle or alter one. Time and memory are only measured. Nothing can check that your tickets are uniform.

@@ -113,7 +113,14 @@ pub inline fn Urn.weight(self, handle: Handle<T>) -> Int? { @tree.weight(try @sl
 // Puts an item in the urn, and returns its handle. It takes the slot that was freed last, or else
 // a new one at the end.
 pub inline fn Urn.add(edit self, take item: T, weight: Int) -> Handle<T> fails Refusal {
-  claim fails == (weight < 0 or (old self).total() + weight > Int.max_value())
+  claim if weight < 0 {
+    fails :negative_weight
+  } else if (old self).total() + weight > Int.max_value() {
+    fails :total_overflow
+  } else {
+    succeeds
+  }
+
   claim if fails { identical(self, old self) }
   claim if succeeds {
     identical(@get(result), some(old item))
@@ -160,10 +167,17 @@ pub fn Urn.remove(edit self, handle: Handle<T>) -> Removed<T>? {
 
 // Changes an item's weight. At zero it stays in the urn, but can't be drawn.
 pub inline fn Urn.set_weight(edit self, handle: Handle<T>, weight: Int) fails Refusal {
-  claim succeeds
-    == ((old self).weight(handle) is some(was)
-      and weight >= 0
-      and (old self).total() - was + weight <= Int.max_value())
+  claim if not (old self).has(handle) {
+    fails :no_such_item
+  } else if weight < 0 {
+    fails :negative_weight
+  } else if (old self).weight(handle) is some(was)
+      and (old self).total() - was + weight > Int.max_value() {
+    fails :total_overflow
+  } else {
+    succeeds
+  }
+
   claim if fails { identical(self, old self) }
   claim if succeeds {
     @weight(handle) == weight
@@ -182,7 +196,14 @@ pub inline fn Urn.set_weight(edit self, handle: Handle<T>, weight: Int) fails Re
 // Draws with replacement: returns the item that a ticket selects, and leaves it in the urn.
 pub inline fn Urn.draw(self, ticket: Int) -> Entry<T> fails Refusal {
   claim never panics
-  claim succeeds == (0 <= ticket < @total())
+  claim if @total() == 0 {
+    fails :no_weight_left
+  } else if ticket < 0 or ticket >= @total() {
+    fails :ticket_out_of_range
+  } else {
+    succeeds
+  }
+
   claim if succeeds { @holds(result) and result.weight > 0 }
   claim if succeeds {
     every handle: Handle<T> { (handle == result.handle) == @owns_ticket(handle, ticket) }
@@ -195,7 +216,14 @@ pub inline fn Urn.draw(self, ticket: Int) -> Entry<T> fails Refusal {
 // Draws without replacement: takes out the item that a ticket selects, with all of its weight.
 pub inline fn Urn.draw_and_remove(edit self, ticket: Int) -> Removed<T> fails Refusal {
   claim never panics
-  claim succeeds == (0 <= ticket < (old self).total())
+  claim if (old self).total() == 0 {
+    fails :no_weight_left
+  } else if ticket < 0 or ticket >= (old self).total() {
+    fails :ticket_out_of_range
+  } else {
+    succeeds
+  }
+
   claim if fails { identical(self, old self) }
   claim if succeeds {
     result.handle == (old self).draw(ticket).handle and @is_without(result, old self)

@@ -30,7 +30,9 @@ test "equal items are separate entries" {
 test "a draw with no weight left is refused, whatever the ticket" {
   var letters = Urn<Text>.new()
   if each(false, true) { _ = letters.add("a", 0) }
-  expect letters.draw(each(-1, 0, 1)) fails :no_weight_left
+  ticket = each(-1, 0, 1)
+  expect letters.draw(ticket) fails :no_weight_left
+  expect letters.draw_and_remove(ticket) fails :no_weight_left
 }
 
 test "a ticket that's out of range is refused" {
@@ -85,6 +87,14 @@ test "a new weight takes the place of the old one when the total is checked" {
   expect letters.set_weight(b, each(3, most)) fails :total_overflow
   expect letters.set_weight(b, each(-1, Int.min_value())) fails :negative_weight
   expect letters.total() == most and letters.weight(b) == 2
+}
+
+test "a missing item is reported before a bad weight" {
+  var letters = Urn<Text>.new()
+  a = letters.add("a", 1)
+  _ = letters.add("b", 1)
+  _ = letters.remove(a)
+  expect letters.set_weight(a, each(-1, most)) fails :no_such_item
 }
 
 test "a handle from a larger urn finds nothing" {
