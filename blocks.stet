@@ -162,3 +162,32 @@ simd fn find_heavy(block: HeavyBlock, ticket: Int) -> u8 {
 
   u8(masks.first_set_bit(masks.bitmask_x32(at => sums[at] > ticket)))
 }
+
+// The claims above are written in these terms. They can't go in proofs/, which importers don't get.
+
+pub spec fn blocks_for(size: Int) -> Int { (size + block_size - 1) / block_size }
+
+// The sum of the weights before an index, which is the first ticket that falls there.
+pub spec fn sum_before(weights: [Int], at: Int) -> Int {
+  weights[..min(max(at, 0), weights.size)].sum()
+}
+
+pub spec fn falls_in(weights: [Int], at: Int, ticket: Int) -> Bool {
+  sum_before(weights, at) <= ticket < sum_before(weights, at + 1)
+}
+
+// The places after the last weight count as zeros.
+spec fn weight_at(weights: [Int], block: Int, place: Int) -> Int {
+  weights.get(block * block_size + place) else 0
+}
+
+spec fn stored(light: LightBlock, heavy: Box<HeavyBlock>?, place: Place) -> Int {
+  if heavy is some(block) { block.value[place] } else { light[place] }
+}
+
+spec fn stores(light: LightBlock, heavy: Box<HeavyBlock>?, weights: [Int], block: Int) -> Bool {
+  every place in 0..block_size {
+    stored(light, heavy, place) == weight_at(weights, block, place)
+      and if heavy is none { 0 <= light[place] < light_limit } else { light[place] == moved }
+  }
+}

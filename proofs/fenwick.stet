@@ -1,42 +1,5 @@
-// The terms that the claims in fenwick.stet are written in, and lemmas about its levels.
-//
-// A place on level 0 is a block, and one on a higher level is a row of the level below.
+// Lemmas about the tree's levels.
 part of fenwick
-
-// The sum of the weights before a place.
-spec fn first_ticket(weights: [Int], level: Int, place: Int) -> Int {
-  claim if place == 0 { result == 0 }
-
-  if level <= 0 {
-    sum_before(weights, place * block_size)
-  } else {
-    first_ticket(weights, level - 1, place * row_size)
-  }
-}
-
-// How many places are in use on a level.
-spec fn places(levels: [List<Row>], block_count: Int, level: Int) -> Int {
-  if 0 < level <= levels.size { levels[level - 1].size } else { block_count }
-}
-
-// Each level has just the rows that its places need, and the last level has one.
-spec fn has_shape(levels: [List<Row>], block_count: Int) -> Bool {
-  places(levels, block_count, levels.size) <= 1 and every level, rows in levels {
-    places(levels, block_count, level) > 1
-      and rows.size == (places(levels, block_count, level) + row_size - 1) / row_size
-  }
-}
-
-spec fn span_sum(weights: [Int], level: Int, row: Int, node: Place) -> Int {
-  first_ticket(weights, level, row * row_size + node + 1)
-    - first_ticket(weights, level, row * row_size + span_start(node))
-}
-
-spec fn holds_sums(rows: [Row], level: Int, weights: [Int]) -> Bool {
-  every at, row in rows {
-    every node in 0..row_size { row[node] == span_sum(weights, level, at, node) }
-  }
-}
 
 // The place on a level that a weight is under.
 spec fn place_above(at: Int, level: Int) -> Int {
