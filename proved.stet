@@ -3,27 +3,28 @@
 import ./urn { Handle, Urn }
 
 // Across all the tickets, an item is drawn exactly as many times as it weighs.
-pub fn tickets_won(letters: Urn<Text>, handle: Handle<Text>) -> Int {
-  claim succeeds and result == (letters.weight(handle) else 0)
+pub fn tickets_won<T: Owned>(items: Urn<T>, handle: Handle<T>) -> Int {
+  claim succeeds and result == (items.weight(handle) else 0)
 
-  spec weight = letters.weight(handle) else 0
+  spec weight = items.weight(handle) else 0
   var wins = 0
-  for ticket in 0..letters.total() {
-    invariant wins == min(max(ticket - letters.first_ticket(handle), 0), weight)
+  for ticket in 0..items.total() {
+    invariant wins == min(max(ticket - items.first_ticket(handle), 0), weight)
 
-    if letters.draw(ticket).handle == handle { wins += 1 }
+    if items.draw(ticket).handle == handle { wins += 1 }
   }
 
   wins
 }
 
 // Walking through the items and subtracting their weights from a ticket ends at the item that the
-// ticket draws. The walk runs off the end exactly when the draw is refused.
-pub fn walk(letters: Urn<Text>, ticket: Int) -> Handle<Text>? {
+// ticket draws. The walk runs off the end just for the tickets that `draw` claims to refuse.
+pub fn walk<T: Owned>(items: Urn<T>, ticket: Int) -> Handle<T>? {
   require ticket >= 0
-  claim if letters.draw(ticket) returns drawn { result == drawn.handle } else { result is none }
+  claim if items.draw(ticket) returns drawn { result == drawn.handle }
+  claim (result is none) == (ticket >= items.total())
 
-  entries = letters.entries()
+  entries = items.entries()
   var left = ticket
   for at, entry in entries {
     invariant left >= 0 and left == ticket - entries[..at].sum(earlier => earlier.weight)
@@ -35,51 +36,76 @@ pub fn walk(letters: Urn<Text>, ticket: Int) -> Handle<Text>? {
   none
 }
 
-pub type Change =
-  | add(Text, Int)
-  | set_weight(Handle<Text>, Int)
-  | remove(Handle<Text>)
+pub type Change<T: Owned> =
+  | add(T, Int)
+  | set_weight(Handle<T>, Int)
+  | remove(Handle<T>)
   | draw_and_remove(Int)
 
 // Once an item is drawn without replacement, its handle finds nothing, whatever happens next.
-pub fn draw_then_change(edit letters: Urn<Text>, ticket: Int, changes: [Change]) -> Handle<Text> {
-  claim succeeds == (0 <= ticket < (old letters).total())
-  claim if succeeds { not letters.has(result) }
+pub fn draw_then_change<T: Owned>(
+  edit items: Urn<T>,
+  ticket: Int,
+  take changes: List<Change<T>>,
+) -> Handle<T> {
+  claim succeeds == (0 <= ticket < (old items).total())
+  claim if succeeds { not items.has(result) }
 
-  handle = letters.draw_and_remove(ticket).handle
-  for change in changes {
-    invariant letters.is_spent(handle)
+  handle = items.draw_and_remove(ticket).handle
+  for change in take changes {
+    invariant items.is_spent(handle)
 
-    apply(edit letters, change) catch _ {}
+    apply(edit items, change) catch _ {}
   }
 
   handle
 }
 
 // Two adds never return equal handles, even for equal items, whatever happens between them.
-pub fn add_twice(
-  edit letters: Urn<Text>,
-  first: (Text, Int),
-  between: [Change],
-  second: (Text, Int),
-) -> (Handle<Text>, Handle<Text>) {
+pub fn add_twice<T: Owned>(
+  edit items: Urn<T>,
+  take first: (T, Int),
+  take between: List<Change<T>>,
+  take second: (T, Int),
+) -> (Handle<T>, Handle<T>) {
   claim if succeeds { result.0 != result.1 }
 
-  handle = letters.add(first.0, first.1)
-  for change in between {
-    invariant letters.has(handle) or letters.is_spent(handle)
+  handle = items.add(first.0, first.1)
+  for change in take between {
+    invariant items.has(handle) or items.is_spent(handle)
 
-    apply(edit letters, change) catch _ {}
+    apply(edit items, change) catch _ {}
   }
 
-  (handle, letters.add(second.0, second.1))
+  (handle, items.add(second.0, second.1))
 }
 
-fn apply(edit letters: Urn<Text>, change: Change) {
-  match change {
-    :add(item, weight) => _ = letters.add(item, weight)
-    :set_weight(handle, weight) => letters.set_weight(handle, weight)
-    :remove(handle) => _ = letters.remove(handle)
-    :draw_and_remove(ticket) => _ = letters.draw_and_remove(ticket)
+fn apply<T: Owned>(edit items: Urn<T>, take change: Change<T>) {
+  match take change {
+    :add(item, weight) => _ = items.add(item, weight)
+    :set_weight(handle, weight) => items.set_weight(handle, weight)
+    :remove(handle) => _ = items.remove(handle)
+    :draw_and_remove(ticket) => _ = items.draw_and_remove(ticket)
   }
+}
+
+// An item that can't be copied, needn't equal itself, and may equal one that isn't identical to it.
+pub unique type Awkward { number: F64, tags: Set<Text> }
+
+// `stet prove` checks generic code only for the types that it's used with, which are these.
+// slow/any_item.sh proves the same claims for a type about which nothing is known.
+pub fn use_each_type() {
+  use_every_rule<Int>(() => 0)
+  use_every_rule<Text>(() => "")
+  use_every_rule<Awkward>(() => Awkward { number: 0.0, tags: Set() })
+}
+
+// Each rule is proved for all arguments, so it doesn't matter which ones it's given here.
+fn use_every_rule<T: Owned>(item: fn() -> T) {
+  var items = Urn<T>.new()
+  (handle, _) = add_twice(edit items, (item(), 1), [], (item(), 1))
+  _ = items.has(handle)
+  _ = tickets_won(items, handle)
+  _ = walk(items, 0)
+  _ = draw_then_change(edit items, 0, [])
 }

@@ -196,6 +196,7 @@ pub inline fn Urn.set_weight(edit self, handle: Handle<T>, weight: Int) fails Re
 // Draws with replacement: returns the item that a ticket selects, and leaves it in the urn.
 pub inline fn Urn.draw(self, ticket: Int) -> Entry<T> fails Refusal {
   claim never panics
+  claim terminates
   claim if @total() == 0 {
     fails :no_weight_left
   } else if ticket < 0 or ticket >= @total() {

@@ -1,0 +1,13 @@
+#!/bin/sh
+# Proves every claim for any type of item, where `stet prove` only covers the types that are used
+# here. Publishing does that, so this publishes to a scratch folder. It takes a few minutes.
+set -eu
+
+cd "$(dirname "$0")/.."
+scratch=$(mktemp -d)
+trap 'rm -rf "$scratch"' EXIT
+
+stet publish "$scratch/host" urn 1.0 | tee "$scratch/report"
+
+# Publishing passes even if that proof fails, and then leaves this line out.
+grep -q 'Programs that trust urn will assume its claims\.' "$scratch/report"
