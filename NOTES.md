@@ -21,6 +21,8 @@
    it, and to no other item's from that urn, past or present.
 8. Whatever the package's examples and tests show a user doing works in a separate program that
    imports it.
+9. My items keep their order through every change, and a new one takes the slot that was freed
+   last, or else goes at the end. So the same calls and tickets always give me the same draws.
 
 ## Other rules
 - A refused `add` doesn't hand its item back. That matters only for an item that can't be copied,

@@ -80,6 +80,49 @@ pub fn add_twice<T: Owned>(
   (handle, items.add(second.0, second.1))
 }
 
+// Of two items, the one with the earlier slot has all of its tickets first.
+pub proof fn tickets_follow_slots<T: Owned>(items: Urn<T>, low: Int, high: Int) {
+  require low <= high
+  claim if items.draw(low) returns first and items.draw(high) returns second {
+    first.handle == second.handle or items.comes_before(first.handle, second.handle)
+  }
+}
+
+// No item ever overtakes another, whatever happens to the urn. This only looks at what's drawn: if
+// two tickets in rising order draw two items, no later two draw them the other way around.
+pub fn is_overtaken<T: Owned>(
+  edit items: Urn<T>,
+  earlier: (Int, Int),
+  take changes: List<Change<T>>,
+  later: (Int, Int),
+) -> Bool {
+  require earlier.0 <= earlier.1, later.0 <= later.1
+  claim if succeeds { not result }
+
+  (first, second) = (items.draw(earlier.0).handle, items.draw(earlier.1).handle)
+  if first == second { return false }
+  prove items.comes_before(first, second) by { tickets_follow_slots(items, earlier.0, earlier.1) }
+  for change in take changes {
+    invariant items.is_spent(first) or items.slot(first) == (old items).slot(first)
+    invariant items.is_spent(second) or items.slot(second) == (old items).slot(second)
+
+    apply(edit items, change) catch _ {}
+  }
+
+  prove not items.comes_before(second, first)
+  proof tickets_follow_slots(items, later.0, later.1)
+  items.draw(later.0).handle == second and items.draw(later.1).handle == first
+}
+
+// With no slot vacant, a new item goes after all the others.
+pub fn add_at_the_end<T: Owned>(edit items: Urn<T>, take item: T, weight: Int) -> Handle<T> {
+  claim if succeeds and (old items).freed_slots().is_empty() {
+    every other: Handle<T> { items.comes_before(other, result) == (old items).has(other) }
+  }
+
+  items.add(item, weight)
+}
+
 fn apply<T: Owned>(edit items: Urn<T>, take change: Change<T>) {
   match take change {
     :add(item, weight) => _ = items.add(item, weight)
@@ -107,5 +150,7 @@ fn use_every_rule<T: Owned>(item: fn() -> T) {
   _ = items.has(handle)
   _ = tickets_won(items, handle)
   _ = walk(items, 0)
+  _ = is_overtaken(edit items, (0, 1), [], (0, 1))
+  _ = add_at_the_end(edit items, item(), 1)
   _ = draw_then_change(edit items, 0, [])
 }

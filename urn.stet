@@ -77,7 +77,7 @@ pub type Urn<T: Owned> {
   }
 
 pub fn Urn.new() -> Urn<T> {
-  claim result.total() == 0 and result.size() == 0
+  claim result.total() == 0 and result.size() == 0 and result.freed_slots().is_empty()
   claim every handle: Handle<T> { not result.has(handle) }
 
   Urn {
@@ -135,6 +135,15 @@ pub inline fn Urn.add(edit self, take item: T, weight: Int) -> Handle<T> fails R
 
   claim if succeeds { @differs_only_at(result, old self) }
 
+  spec freed = (old self).freed_slots()
+  claim if succeeds {
+    if freed.last() is some(last) {
+      @slot(result) == last and @freed_slots() == freed[..freed.size - 1]
+    } else {
+      @slot(result) == (old self).size() and @freed_slots().is_empty()
+    }
+  }
+
   check_weight(weight, @total())
   slot = if @vacancies > 0 { @last_freed } else { @slots.size }
   if @vacancies > 0 {
@@ -187,6 +196,7 @@ pub inline fn Urn.set_weight(edit self, handle: Handle<T>, weight: Int) fails Re
   }
 
   claim @size() == (old self).size() and @differs_only_at(handle, old self)
+  claim @slot(handle) == (old self).slot(handle) and @freed_slots() == (old self).freed_slots()
 
   slot = @slot_of(handle) else fail :no_such_item
   check_weight(weight, @total() - @tree.weight(slot))
@@ -245,6 +255,8 @@ pub fn Urn.entries(self) -> List<Entry<T>> {
     @holds(entry) and @first_ticket(entry.handle) == result[..at].sum(earlier => earlier.weight)
   }
 
+  claim every at in 1..result.size { @comes_before(result[at - 1].handle, result[at].handle) }
+
   var entries = List<Entry<T>>()
   for slot in 0..@slots.size {
     invariant entries.size == slot - @slots[..slot].count(each => each.contents is :vacant(_))
@@ -255,6 +267,11 @@ pub fn Urn.entries(self) -> List<Entry<T>> {
 
     invariant every at, entry in entries {
       @holds(entry) and @first_ticket(entry.handle) == entries[..at].sum(earlier => earlier.weight)
+    }
+
+    invariant every entry in entries { @slot(entry.handle) is some(at) and at < slot }
+    invariant every at in 1..entries.size {
+      @comes_before(entries[at - 1].handle, entries[at].handle)
     }
 
     if @entry_at(slot) is some(entry) { entries.push(entry) }
@@ -337,6 +354,17 @@ pub spec fn Urn.holds(self, entry: Entry<T>) -> Bool {
   identical(@get(entry.handle), some(entry.item)) and @weight(entry.handle) == entry.weight
 }
 
+// Slots are numbered from 0, and tickets are dealt to them in that order.
+pub spec fn Urn.slot(self, handle: Handle<T>) -> Size? { @slot_of(handle) }
+
+// The vacant slots, in the order that they were freed.
+pub spec fn Urn.freed_slots(self) -> [Size] { @chain }
+
+// Both items are in the urn, and the first has the earlier slot.
+pub spec fn Urn.comes_before(self, first: Handle<T>, second: Handle<T>) -> Bool {
+  @slot(first) is some(low) and @slot(second) is some(high) and low < high
+}
+
 // An item's tickets are one run, which starts at the sum of the weights in the slots before it.
 pub spec fn Urn.first_ticket(self, handle: Handle<T>) -> Int {
   sum_before(@tree.weights(), @slot_of(handle) else 0)
@@ -354,18 +382,19 @@ pub spec fn Urn.is_spent(self, handle: Handle<T>) -> Bool {
       and @slots[slot].contents is :vacant(_))
 }
 
-// Every other handle finds the item and the weight that it did before, and none that was spent has
-// come back into use.
+// Every other handle finds the item and the weight that it did before, in the same slot, and none
+// that was spent has come back into use.
 pub spec fn Urn.differs_only_at(self, changed: Handle<T>, before: Urn<T>) -> Bool {
   every handle: Handle<T> {
     (handle == changed
         or (identical(@get(handle), before.get(handle))
-          and @weight(handle) == before.weight(handle)))
+          and @weight(handle) == before.weight(handle)
+          and @slot(handle) == before.slot(handle)))
       and (@is_spent(handle) or not before.is_spent(handle))
   }
 }
 
-// This urn is `before`, with just that item and its weight taken out.
+// This urn is `before`, with just that item and its weight taken out, and its slot freed last.
 pub spec fn Urn.is_without(self, removed: Removed<T>, before: Urn<T>) -> Bool {
   identical(before.get(removed.handle), some(removed.item))
     and before.weight(removed.handle) == removed.weight
@@ -374,4 +403,6 @@ pub spec fn Urn.is_without(self, removed: Removed<T>, before: Urn<T>) -> Bool {
     and @total() == before.total() - removed.weight
     and @size() == before.size() - 1
     and @differs_only_at(removed.handle, before)
+    and before.slot(removed.handle) is some(freed)
+    and @freed_slots() == before.freed_slots() + [freed]
 }
