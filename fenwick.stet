@@ -7,25 +7,20 @@
 // The nodes are stored by level, in rows of eight, which is one cache line. A row on level 0 has
 // the nodes for a run of eight blocks, a row on level 1 has those for eight such runs, and so on up
 // to a level with one row. So a search settles three bits of its answer in each row that it reads,
-// and a change is one vector addition on each level. A row's last node, which covers all of it, is
-// only there to fill the vector.
+// and a change is one vector addition on each level.
 
 must not panic
 
 import ./blocks { Blocks, Weight, block_size, blocks_for, falls_in, sum_before }
+import ./rows { Place, Row, row_size, span_start }
 
 part proofs/fenwick
-
-const row_size = 8
 
 // Up to this many weights, a walk is quicker than a search of the whole block.
 const few = 8
 
 // Up to this many, a tree and its items are likely to be in the cache.
 const cached_size = 16_384
-
-type Place = Int where 0 <= it < row_size
-type Row = [u64; row_size]
 
 pub type Tree { pub readonly blocks: Blocks, pub readonly total: Weight, levels: List<List<Row>> }
   claim @total == @blocks.weights.sum()
@@ -121,48 +116,12 @@ inline fn Tree.find_block(self, ticket: Int) -> (Size, Int) {
     invariant ticket < first_ticket(@weights(), level, at + 1)
 
     proof level_is_spanned(@levels, @weights(), level + 1, at)
-    row = rows[at]
-    var place = 0
-    for bit in reverse 0..3 {
-      span = 1 << bit
-      node = row[place + span - 1]
-      if node <= left {
-        left -= node
-        place += span
-      }
-    }
-
+    (place, rest) = rows[at].find(left)
+    left = rest
     at = at * row_size + place
   }
 
   (at, Int(left))
-}
-
-// The first place that a node covers. This clears the trailing ones of its index.
-fn span_start(node: Place) -> Int { node & (node + 1) }
-
-// For each place in a row, all bits are set in the nodes that cover it.
-const covering: [Row; row_size] = {
-  var masks = [[u64(0); row_size]; row_size]
-  for node in 0..row_size {
-    for place in span_start(node)..=node { masks[place][node] = u64.max_value() }
-  }
-
-  masks
-}
-
-// A negative change is added as its two's complement. The claim shows that each sum is exact.
-inline fn add_to_row(edit row: Row, place: Place, change: Int) {
-  proved require every node in 0..row_size {
-    if span_start(node) <= place <= node { 0 <= row[node] + change <= Int.max_value() }
-  }
-
-  claim every node in 0..row_size {
-    row[node] == (old row)[node] + if span_start(node) <= place <= node { change } else { 0 }
-  }
-
-  mask = covering[place]
-  for node in 0..row_size { row[node] = row[node] +% (mask[node] & u64.wrap(change)) }
 }
 
 // Adds `change` to every node that covers the weight at `changed`.
@@ -190,7 +149,7 @@ simd fn add_to_levels(
 
     proof one_row_changes(was, changed, change, level, rows.size)
     proof spans_fit(now, level, at / row_size)
-    add_to_row(edit rows[at / row_size], at % row_size, change)
+    rows[at / row_size].add(at % row_size, change)
     at /= row_size
   }
 }
@@ -220,13 +179,13 @@ fn make_room(
 
     proof spans_at_the_end(old levels, weights, level)
     if level == levels.size {
-      var top = [u64(0); row_size]
-      add_to_row(edit top, 0, total)
+      var top = Row.zeros()
+      top.add(0, total)
       levels.push([top])
     }
 
     if at % row_size != 0 { return }
-    levels[level].push([0; row_size])
+    levels[level].push(Row.zeros())
     at /= row_size
     level += 1
   }
@@ -266,6 +225,6 @@ spec fn span_sum(weights: [Int], level: Int, row: Int, node: Place) -> Int {
 
 spec fn holds_sums(rows: [Row], level: Int, weights: [Int]) -> Bool {
   every at, row in rows {
-    every node in 0..row_size { row[node] == span_sum(weights, level, at, node) }
+    every node in 0..row_size { row.node(node) == span_sum(weights, level, at, node) }
   }
 }

@@ -30,8 +30,9 @@ fn expect_runs(tree: Tree, weights: [Int]) {
 test "a node holds the sum of its span" {
   // The blocks' sums are 1, 2, 4 and so on, up to 256.
   tree = tree_of(List.filled_by(9 * 32, at => if at % 32 == 5 { 1 << (at / 32) } else { 0 }))
-  expect tree.levels[0] == [[1, 3, 4, 15, 16, 48, 64, 255], [256, 256, 0, 256, 0, 0, 0, 256]]
-  expect tree.levels[1] == [[255, 511, 0, 511, 0, 0, 0, 511]] and tree.levels.size == 2
+  nodes = tree.levels.map(level => level.map(row => rows.nodes_of(row)))
+  expect nodes[0] == [[1, 3, 4, 15, 16, 48, 64, 255], [256, 256, 0, 256, 0, 0, 0, 256]]
+  expect nodes[1] == [[255, 511, 0, 511, 0, 0, 0, 511]] and tree.levels.size == 2
 }
 
 test "weights of zero are skipped at the start, in the middle and at the end" {
