@@ -78,7 +78,7 @@ The Fenwick tree is over blocks of 32 weights, and is stored in rows of one cach
 - Tickets are dealt in the order of the slots, and `entries()` is in that order too. An item keeps its slot until it's removed, so none ever overtakes another. A new item takes the slot that was freed last, or else goes after all the others.
 - An item that's drawn without replacement leaves with all of its weight, and its handle finds nothing, whatever is added, reweighted or removed later.
 - Two adds to an urn never return equal handles, whatever is added, reweighted or removed between them.
-- With n slots, the tree has at most log2(n) / 3 levels, and finding a ticket or changing a weight in it always ends. That those visit just one row on each level and one block isn't claimed.
+- With n slots, `draw` and `set_weight` make at most log2(n) / 3 visits to the tree's rows, and `draw_and_remove` twice that. They make at most 8, 3 and 10 visits to blocks of weights, and have no other way to read or change a row or a weight. All three end without a panic, and `draw` allocates nothing.
 - No index is out of range, and no sum of weights overflows.
 
 The claims are in urn.stet, fenwick.stet, blocks.stet and ids.stet, and the one on levels is in proofs/fenwick.stet. The rules that span several calls are in proved.stet. `stet prove` checks them all for urns of Int, of Text, and of a type that can't be copied and needn't equal itself. slow/any_item.sh proves them for any type of item, as `stet publish` does. That takes a few minutes, so CI doesn't run it.

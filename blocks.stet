@@ -191,3 +191,9 @@ spec fn stores(light: LightBlock, heavy: Box<HeavyBlock>?, weights: [Int], block
       and if heavy is none { 0 <= light[place] < light_limit } else { light[place] == moved }
   }
 }
+
+// How many times a call has visited a block. This has to count every pub method of Blocks, and each
+// of those has to stay in one block.
+pub spec fn block_visits() -> Int {
+  Blocks.weight.calls.size + Blocks.find.calls.size + Blocks.set.calls.size + Blocks.grow.calls.size
+}

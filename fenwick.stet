@@ -11,8 +11,8 @@
 
 must not panic
 
-import ./blocks { Blocks, Weight, block_size, blocks_for, falls_in, sum_before }
-import ./rows { Place, Row, row_size, span_start }
+import ./blocks { Blocks, Weight, block_size, block_visits, blocks_for, falls_in, sum_before }
+import ./rows { Place, Row, row_size, row_visits, span_start }
 
 part proofs/fenwick
 
@@ -59,7 +59,9 @@ pub inline fn Tree.set(edit self, at: Size, weight: Int) {
   require 0 <= weight <= Int.max_value() - (@total - @weight(at))
   claim @weights() == (old self).weights().with_item_at(at, weight)
   claim terminates
+  claim row_visits() <= log8(old @blocks.size) and block_visits() <= 2
 
+  proof is_shallow(self)
   change = weight - @weight(at)
   @total += change
   @blocks.set(at, weight)
@@ -72,7 +74,9 @@ pub inline fn Tree.find(self, ticket: Int, prefetch: pure fn(Size)) -> Size {
   require 0 <= ticket < @total
   claim result < @blocks.size and falls_in(@weights(), result, ticket)
   claim terminates
+  claim row_visits() <= log8(@blocks.size) and block_visits() <= 7
 
+  proof is_shallow(self)
   if @blocks.size <= few { return @walk(ticket) }
   (block, left) = @find_block(ticket)
 
@@ -193,6 +197,9 @@ fn make_room(
 
 // The claims above are written in these terms. They can't go in proofs/, which importers don't get.
 // A place on level 0 is a block, and one on a higher level is a row of the level below.
+
+// A third of log2(size), rounded down, or 0 for a size of 0.
+pub spec fn log8(size: Size) -> Int { max(size.bit_width() - 1, 0) / 3 }
 
 // The sum of the weights before a place.
 spec fn first_ticket(weights: [Int], level: Int, place: Int) -> Int {

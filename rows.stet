@@ -59,3 +59,9 @@ pub inline fn Row.add(edit self, place: Place, change: Int) {
   for node in 0..row_size { nodes[node] = nodes[node] +% (mask[node] & u64.wrap(change)) }
   @nodes = nodes
 }
+
+// How many times a call has visited a row. This has to count every pub function of a Row, and each
+// of those has to take constant time.
+pub spec fn row_visits() -> Int {
+  Row.find.calls.size + Row.add.calls.size + Row.zeros.calls.size
+}

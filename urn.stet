@@ -7,9 +7,10 @@ pub module
 
 must only panic explicitly
 
-import ./blocks { block_size, sum_before }
-import ./fenwick
+import ./blocks { block_size, block_visits, sum_before }
+import ./fenwick { log8 }
 import ./ids { Ids }
+import ./rows { row_visits }
 
 // Refers to an item in an urn, and finds nothing once that item is removed. Nothing ties it to one
 // urn, so use it only with the urn that it came from, or with a copy that was made later.
@@ -176,6 +177,8 @@ pub fn Urn.remove(edit self, handle: Handle<T>) -> Removed<T>? {
 
 // Changes an item's weight. At zero it stays in the urn, but can't be drawn.
 pub inline fn Urn.set_weight(edit self, handle: Handle<T>, weight: Int) fails Refusal {
+  claim never panics
+  claim terminates
   claim if not (old self).has(handle) {
     fails :no_such_item
   } else if weight < 0 {
@@ -197,6 +200,7 @@ pub inline fn Urn.set_weight(edit self, handle: Handle<T>, weight: Int) fails Re
 
   claim @size() == (old self).size() and @differs_only_at(handle, old self)
   claim @slot(handle) == (old self).slot(handle) and @freed_slots() == (old self).freed_slots()
+  claim row_visits() <= log8((old self).slot_count()) and block_visits() <= 3
 
   slot = @slot_of(handle) else fail :no_such_item
   check_weight(weight, @total() - @tree.weight(slot))
@@ -220,6 +224,9 @@ pub inline fn Urn.draw(self, ticket: Int) -> Entry<T> fails Refusal {
     every handle: Handle<T> { (handle == result.handle) == @owns_ticket(handle, ticket) }
   }
 
+  claim row_visits() <= log8(@slot_count()) and block_visits() <= 8
+  claim never allocates
+
   check_ticket(ticket, @total())
   @entry_at(@find(ticket)) else panic("a slot that has weight holds an item")
 }
@@ -227,6 +234,7 @@ pub inline fn Urn.draw(self, ticket: Int) -> Entry<T> fails Refusal {
 // Draws without replacement: takes out the item that a ticket selects, with all of its weight.
 pub inline fn Urn.draw_and_remove(edit self, ticket: Int) -> Removed<T> fails Refusal {
   claim never panics
+  claim terminates
   claim if (old self).total() == 0 {
     fails :no_weight_left
   } else if ticket < 0 or ticket >= (old self).total() {
@@ -239,6 +247,8 @@ pub inline fn Urn.draw_and_remove(edit self, ticket: Int) -> Removed<T> fails Re
   claim if succeeds {
     result.handle == (old self).draw(ticket).handle and @is_without(result, old self)
   }
+
+  claim row_visits() <= 2 * log8((old self).slot_count()) and block_visits() <= 10
 
   check_ticket(ticket, @total())
   @take_out(@find(ticket))
@@ -359,6 +369,13 @@ pub spec fn Urn.slot(self, handle: Handle<T>) -> Size? { @slot_of(handle) }
 
 // The vacant slots, in the order that they were freed.
 pub spec fn Urn.freed_slots(self) -> [Size] { @chain }
+
+// `add` only makes a slot when none is vacant, so this is the most items that it has held at once.
+pub spec fn Urn.slot_count(self) -> Size {
+  claim result == @size() + @freed_slots().size
+
+  @slots.size
+}
 
 // Both items are in the urn, and the first has the earlier slot.
 pub spec fn Urn.comes_before(self, first: Handle<T>, second: Handle<T>) -> Bool {

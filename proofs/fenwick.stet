@@ -106,9 +106,8 @@ proof fn zero_changes_no_row(levels: [List<Row>], weights: [Int]) {
   }
 }
 
-// A search or a change makes one pass on each level, and n weights have at most log2(n) / 3 levels.
-pub proof fn is_shallow(tree: Tree) {
-  claim tree.levels.is_empty() or 3 * tree.levels.size < tree.blocks.size.bit_width()
+proof fn is_shallow(tree: Tree) {
+  claim tree.levels.size <= log8(tree.blocks.size)
 
   if not tree.levels.is_empty() { places_shrink(tree.levels, blocks_for(tree.blocks.size), 0) }
 }
