@@ -1,0 +1,29 @@
+#!/bin/sh
+# A call's work may grow no faster than the tree's depth, which is 2 in the small urn here and 5 in
+# the large one. The claims only count visits to rows and blocks, and this counts everything, such
+# as a walk through the slots. The count is Stet's, and doesn't depend on the clock.
+set -eu
+
+scratch=$(mktemp -d)
+trap 'rm -rf "$scratch"' EXIT
+
+stet eval test/work.stet --cost > "$scratch/report" <<END
+make_calls(each(Call.all), each(1024, 1048576))
+END
+cat "$scratch/report"
+grep -q '=> ok (all 8 cases)' "$scratch/report"
+
+work() { sed -n "s/^ *cost for (:*$1, $2): \([0-9]*\) units.*/\1/p" "$scratch/report" | grep .; }
+
+small_setup=$(work nothing 1024)
+large_setup=$(work nothing 1048576)
+for call in draw set_weight draw_and_remove; do
+  small=$(work $call 1024)
+  large=$(work $call 1048576)
+  small=$((small - small_setup))
+  large=$((large - large_setup))
+  echo "$call: $small units in the small urn, and $large in the large one"
+  [ "$small" -gt 0 ]
+  [ "$large" -gt 0 ]
+  [ "$large" -le $((small * 5 / 2)) ]
+done
