@@ -83,4 +83,4 @@ The Fenwick tree is over blocks of 32 weights, and is stored in rows of one cach
 
 The claims are in urn.stet, fenwick.stet, blocks.stet and ids.stet, and the one on levels is in proofs/fenwick.stet. The rules that span several calls are in proved.stet. `stet prove` checks them all for urns of Int, of Text, and of a type that can't be copied and needn't equal itself. slow/any_item.sh proves them for any type of item, as `stet publish` does. That takes a few minutes, so CI doesn't run it.
 
-**Only tested,** by examples and against a plain list: the order and reuse of slots, edits made through `get`, and handles as keys of maps and sets. fenwick.tests compares the tree with a textbook one, and test/load.sh checks that an optimized build makes the same draws as that did. test/importer.sh runs the tests in tests/ and the examples in a separate program that imports the package, and checks that such a program can't make up a handle or alter one. test/work.sh counts all the work of a draw or a reweighting, in urns of a thousand and a million slots. Time and memory are only measured. Nothing can check that your tickets are uniform.
+**Only tested,** by examples and against a plain list: the order and reuse of slots, edits made through `get`, and handles as keys of maps and sets. tests/large.tests does so for one urn of some 17,500 items, with four levels, heavy blocks and reused slots. fenwick.tests compares the tree with a textbook one, and test/load.sh checks that an optimized build makes the same draws as that did. test/importer.sh runs the tests in tests/ and the examples in a separate program that imports the package, and checks that such a program can't make up a handle or alter one. test/work.sh counts all the work of a draw or a reweighting, in urns of a thousand and a million slots. Time and memory are only measured. Nothing can check that your tickets are uniform.
