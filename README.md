@@ -74,7 +74,7 @@ The Fenwick tree is over blocks of 32 weights, and is stored in rows of one cach
 - Every draw agrees with walking through `entries()` and subtracting weights from the ticket. `entries()` lists just the items in the urn, and their weights add up to `total()`.
 - A draw is refused exactly when its ticket is out of range, as every ticket is when no weight is left. A change is refused exactly when its weight is negative, it would overflow the total, or its item isn't there. A refusal changes nothing.
 - A refused call gives the `Refusal` that the table above says, and the first there if several apply.
-- Adding, reweighting or removing an item does that, and leaves every other item and its weight as they were.
+- Adding, reweighting or removing an item, or editing it through `get`, does that, and leaves every other item and its weight as they were.
 - Tickets are dealt in the order of the slots, and `entries()` is in that order too. An item keeps its slot until it's removed, so none ever overtakes another. A new item takes the slot that was freed last, or else goes after all the others.
 - An item that's drawn without replacement leaves with all of its weight, and its handle finds nothing, whatever is added, reweighted or removed later.
 - Two adds to an urn never return equal handles, whatever is added, reweighted or removed between them.

@@ -39,6 +39,7 @@ pub fn walk<T: Owned>(items: Urn<T>, ticket: Int) -> Handle<T>? {
 pub type Change<T: Owned> =
   | add(T, Int)
   | set_weight(Handle<T>, Int)
+  | overwrite(Handle<T>, T)
   | remove(Handle<T>)
   | draw_and_remove(Int)
 
@@ -123,10 +124,22 @@ pub fn add_at_the_end<T: Owned>(edit items: Urn<T>, take item: T, weight: Int) -
   items.add(item, weight)
 }
 
+// An edit through `get` changes that item, and no weight, slot or other item.
+pub fn overwrite<T: Owned>(edit items: Urn<T>, handle: Handle<T>, take item: T) {
+  claim if (old items).has(handle) { identical(items.get(handle), some(old item)) }
+  claim items.weight(handle) == (old items).weight(handle)
+    and items.slot(handle) == (old items).slot(handle)
+    and items.freed_slots() == (old items).freed_slots()
+    and items.differs_only_at(handle, old items)
+
+  if edit items.get(handle) is some(held) { held = item }
+}
+
 fn apply<T: Owned>(edit items: Urn<T>, take change: Change<T>) {
   match take change {
     :add(item, weight) => _ = items.add(item, weight)
     :set_weight(handle, weight) => items.set_weight(handle, weight)
+    :overwrite(handle, item) => overwrite(edit items, handle, item)
     :remove(handle) => _ = items.remove(handle)
     :draw_and_remove(ticket) => _ = items.draw_and_remove(ticket)
   }
