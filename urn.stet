@@ -148,8 +148,7 @@ pub inline fn Urn.add(edit self, take item: T, weight: Int) -> Handle<T> fails R
   check_weight(weight, @total())
   slot = if @vacancies > 0 { @last_freed } else { @slots.size }
   if @vacancies > 0 {
-    :vacant(next) =
-      replace(edit @slots[slot].contents, :held(item)) else panic("the chain's slots are vacant")
+    :vacant(next) = replace(edit @slots[slot].contents, :held(item)) else never
     @last_freed = next
     @vacancies -= 1
     @chain = proof_only(@chain[..@vacancies])
@@ -165,6 +164,7 @@ pub inline fn Urn.add(edit self, take item: T, weight: Int) -> Handle<T> fails R
 
 // Takes an item out of the urn, or returns none if it isn't there.
 pub fn Urn.remove(edit self, handle: Handle<T>) -> Removed<T>? {
+  claim never panics
   claim (result is not none) == (old self).has(handle)
   claim if result is some(removed) {
     removed.handle == handle and @is_without(removed, old self)
