@@ -7,10 +7,9 @@ set -eu
 scratch=$(mktemp -d)
 trap 'rm -rf "$scratch"' EXIT
 
-stet eval test/work.stet --cost > "$scratch/report" <<END
+stet eval test/work.stet --cost --for 2m <<END | tee "$scratch/report"
 make_calls(each(Call.all), each(1024, 1048576))
 END
-cat "$scratch/report"
 grep -q '=> ok (all 8 cases)' "$scratch/report"
 
 work() { sed -n "s/^ *cost for (:*$1, $2): \([0-9]*\) units.*/\1/p" "$scratch/report" | grep .; }
