@@ -83,7 +83,7 @@ pub fn add_twice<T: Owned>(
 
 // Of two items, the one with the earlier slot has all of its tickets first.
 pub proof fn tickets_follow_slots<T: Owned>(items: Urn<T>, low: Int, high: Int) {
-  require low <= high
+  require Int.min_value() <= low <= high <= Int.max_value()  // A proof's own Ints have no limits.
   claim if items.draw(low) returns first and items.draw(high) returns second {
     first.handle == second.handle or items.comes_before(first.handle, second.handle)
   }
