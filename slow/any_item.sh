@@ -7,6 +7,10 @@ cd "$(dirname "$0")/.."
 scratch=$(mktemp -d)
 trap 'rm -rf "$scratch"' EXIT
 
+# Publishing writes package.proved beside the code, so this works on a copy.
+mkdir "$scratch/urn"
+cp -R ./*.stet ./*.tests ./*.fakes proofs tests "$scratch/urn"
+cd "$scratch/urn"
 stet publish "$scratch/host" urn 1.0 | tee "$scratch/report"
 
 # Publishing passes even if that proof fails, and then leaves this line out.
