@@ -13,6 +13,8 @@ stet add "$package" local/urn
 
 # The README's example is the program's main.
 sed -n '/^```stet$/,/^```$/p' "$package/README.md" | grep -v '^```' > src/main.stet
+stet release
+out/main
 
 # These come too, with only the name that they import changed.
 for folder in tests test demo bench; do
