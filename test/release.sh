@@ -1,0 +1,59 @@
+#!/bin/sh
+# A user has to be able to ship a program that makes any of the urn's calls. Their release checks
+# the package's code again, for their type of item and their arguments, and can refuse what passes
+# in this folder.
+set -eu
+
+package=$PWD
+scratch=$(mktemp -d)
+trap 'rm -rf "$scratch"' EXIT
+
+stet new "$scratch/app" tool empty
+cd "$scratch/app"
+stet add "$package" local/urn
+
+# The numbers come from outside, since a guard can be easier to prove for a constant.
+cat > src/main.stet <<'END'
+must only panic explicitly
+
+import local/urn { Urn }
+
+data Song { title: Text }
+
+// A user's own claims can rest on the package's.
+fn play(edit songs: Urn<Song>, ticket: Int) -> Int {
+  claim never panics
+  claim succeeds == (0 <= ticket < (old songs).total())
+  claim if succeeds { result > 0 and songs.total() == (old songs).total() - result }
+
+  songs.draw_and_remove(ticket).weight
+}
+
+fn main() {
+  var songs = Urn<Song>.new()
+  for arg in Env.args() {
+    number = arg.to_int() else panic("each argument is a number")
+    handle = songs.add(Song { title: "song" }, number)
+    _ = songs.remove(songs.add(Song { title: "skipped" }, number))
+    songs.set_weight(handle, number)
+    if edit songs.get(handle) is some(song) { song.title.add(" {number}") }
+    Console.print("{songs.has(handle)} {songs.weight(handle) == number}")
+    Console.print("drew {songs.draw(number / 2).item.title} of {songs.size()}")
+  }
+
+  for entry in songs.entries() { Console.print("{entry.item.title} weighs {entry.weight}") }
+  while songs.total() > 0 { Console.print("played {play(edit songs, songs.total() - 1)}") }
+}
+END
+stet release
+out/main 3 100000000 > actual
+diff - actual <<END
+true true
+drew song 3 of 1
+true true
+drew song 100000000 of 2
+song 3 weighs 3
+song 100000000 weighs 100000000
+played 100000000
+played 3
+END
