@@ -20,7 +20,7 @@
 7. Every call that gives me an item's handle gives one equal to the handle that I got when I added
    it, and to no other item's from that urn, past or present.
 8. Whatever the package's examples and tests show a user doing works in a separate program that
-   imports it.
+   imports it, and that program can be released.
 9. My items keep their order through every change, and a new one takes the slot that was freed
    last, or else goes at the end. So the same calls and tickets always give me the same draws.
 

@@ -92,6 +92,6 @@ The public claims are in urn.stet, and the rules that span several calls are in 
 - test/work.sh counts all the work of `draw`, `set_weight` and `draw_and_remove`, with a thousand slots and with a million, and checks that it grows no faster than the tree's depth.
 - tests/ has examples, which include handles as keys of maps and sets, and compares the whole urn with a plain list. tests/large.tests does that for some 17,500 items, with four levels, heavy blocks and reused slots in one urn.
 - fenwick.tests compares the tree with a textbook one, and test/load.sh checks that an optimized build makes the same draws as that did.
-- test/importer.sh runs the tests in tests/ and the examples in a separate program that imports the package, and checks that such a program can't make up a handle or alter one.
+- test/importer.sh runs the tests in tests/ and the examples in a separate program that imports the package, and checks that such a program can't make up a handle or alter one. It releases this page's example, and test/release.sh releases a program that makes every call and has claims of its own.
 
 Time and memory are only measured. Nothing can check that your tickets are uniform.

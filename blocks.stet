@@ -4,8 +4,6 @@
 // in an i32 too. Once it's given a heavier one, its weights move out for good, to a block of Ints,
 // and each leaves a mark in its place.
 
-must not panic
-
 import masks
 
 part proofs/blocks

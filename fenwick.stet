@@ -9,8 +9,6 @@
 // to a level with one row. So a search settles three bits of its answer in each row that it reads,
 // and a change is one vector addition on each level.
 
-must not panic
-
 import ./blocks { Blocks, Weight, block_size, block_visits, blocks_for, falls_in, sum_before }
 import ./rows { Place, Row, row_size, row_visits, span_start }
 
@@ -45,6 +43,7 @@ pub inline fn Tree.weight(self, at: Size) -> Weight {
 // Appends a weight of zero.
 pub inline fn Tree.grow(edit self) {
   claim @weights() == (old self).weights() + [0]
+  claim never panics
 
   if @blocks.size % block_size == 0 {
     make_room(edit @levels, @blocks.size / block_size, @total, proof_only(@blocks.weights))
@@ -58,6 +57,7 @@ pub inline fn Tree.set(edit self, at: Size, weight: Int) {
   require at < @blocks.size
   require 0 <= weight <= Int.max_value() - (@total - @weight(at))
   claim @weights() == (old self).weights().with_item_at(at, weight)
+  claim never panics
   claim terminates
   claim row_visits() <= log8(old @blocks.size) and block_visits() <= 2
 
@@ -73,6 +73,7 @@ pub inline fn Tree.set(edit self, at: Size, weight: Int) {
 pub inline fn Tree.find(self, ticket: Int, prefetch: pure fn(Size)) -> Size {
   require 0 <= ticket < @total
   claim result < @blocks.size and falls_in(@weights(), result, ticket)
+  claim never panics
   claim terminates
   claim row_visits() <= log8(@blocks.size) and block_visits() <= 7
 

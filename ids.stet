@@ -6,8 +6,6 @@
 // out after some two billion uses, the slot gets spare ids instead. Those are negative, and are
 // kept in a map. So there's no limit on slots or on uses, and no id is given out twice.
 
-must only panic explicitly
-
 const first_packed = 1 << 56
 const one_use = 1 << 32
 

@@ -1,5 +1,10 @@
 // The spec's rules that span several calls. Each is a function that makes the calls as a user
 // would. This file is only here for its proofs, and the package's users can't import it.
+
+// This covers the whole package. In a module that users import, it would bind their releases too,
+// which can't prove the guards that rest on our claims.
+must only panic explicitly
+
 import ./urn { Handle, Urn }
 
 // Across all the tickets, an item is drawn exactly as many times as it weighs.

@@ -2,8 +2,6 @@
 //
 // The nodes are private so that other code can only get at them by a call, which claims can count.
 
-must not panic
-
 pub const row_size = 8
 
 pub type Place = Int where 0 <= it < row_size

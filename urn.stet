@@ -5,8 +5,6 @@
 
 pub module
 
-must only panic explicitly
-
 import ./blocks { block_size, block_visits, sum_before }
 import ./fenwick { log8 }
 import ./ids { Ids }
