@@ -56,11 +56,14 @@ pub fn Ids.renew(edit self, slot: Size) {
     @latest[slot] = id + one_use
   } else {
     _ = @spare_slots.swap_remove(id)
-    @last_spare -= 1
+    @last_spare = @last_spare.checked_sub(1) else spares_ran_out()
     @spare_slots[@last_spare] = slot
     @latest[slot] = @last_spare
   }
 }
+
+// This would take 2^63 adds. It has a name so that a claim can allow this panic and no other.
+fn spares_ran_out() -> never { panic("the urn has given out all of its spare ids") }
 
 inline fn unpack(id: Int) -> Size {
   require id >= 0

@@ -131,6 +131,10 @@ pub fn add_at_the_end<T: Owned>(edit items: Urn<T>, take item: T, weight: Int) -
 
 // An edit through `get` changes that item, and no weight, slot or other item.
 pub fn overwrite<T: Owned>(edit items: Urn<T>, handle: Handle<T>, take item: T) {
+  // These two are here because `get` returns a place, and so can't have claims of its own.
+  claim never panics
+  claim terminates
+
   claim if (old items).has(handle) { identical(items.get(handle), some(old item)) }
   claim items.weight(handle) == (old items).weight(handle)
     and items.slot(handle) == (old items).slot(handle)

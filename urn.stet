@@ -76,6 +76,8 @@ pub type Urn<T: Owned> {
   }
 
 pub fn Urn.new() -> Urn<T> {
+  claim never panics
+  claim terminates
   claim result.total() == 0 and result.size() == 0 and result.freed_slots().is_empty()
   claim every handle: Handle<T> { not result.has(handle) }
 
@@ -90,12 +92,24 @@ pub fn Urn.new() -> Urn<T> {
 }
 
 // The sum of the weights, which is also the number of tickets.
-pub fn Urn.total(self) -> Int { @tree.total }
+pub fn Urn.total(self) -> Int {
+  claim never panics
+  claim terminates
+
+  @tree.total
+}
 
 // The number of items, including those that weigh zero.
-pub fn Urn.size(self) -> Int { @slots.size - @vacancies }
+pub fn Urn.size(self) -> Int {
+  claim never panics
+  claim terminates
+
+  @slots.size - @vacancies
+}
 
 pub fn Urn.has(self, handle: Handle<T>) -> Bool {
+  claim never panics
+  claim terminates
   claim result == (@get(handle) is not none)
 
   @slot_of(handle) is not none
@@ -107,11 +121,18 @@ pub fn Urn.get(self, handle: Handle<T>) -> edit T? {
   if edit @slots[slot].contents is :held(item) { item } else { none }
 }
 
-pub inline fn Urn.weight(self, handle: Handle<T>) -> Int? { @tree.weight(try @slot_of(handle)) }
+pub inline fn Urn.weight(self, handle: Handle<T>) -> Int? {
+  claim never panics
+  claim terminates
+
+  @tree.weight(try @slot_of(handle))
+}
 
 // Puts an item in the urn, and returns its handle. It takes the slot that was freed last, or else
 // a new one at the end.
 pub inline fn Urn.add(edit self, take item: T, weight: Int) -> Handle<T> fails Refusal {
+  claim never panics except [ids.spares_ran_out]
+  claim terminates
   claim if weight < 0 {
     fails :negative_weight
   } else if (old self).total() + weight > Int.max_value() {
@@ -163,6 +184,7 @@ pub inline fn Urn.add(edit self, take item: T, weight: Int) -> Handle<T> fails R
 // Takes an item out of the urn, or returns none if it isn't there.
 pub fn Urn.remove(edit self, handle: Handle<T>) -> Removed<T>? {
   claim never panics
+  claim terminates
   claim (result is not none) == (old self).has(handle)
   claim if result is some(removed) {
     removed.handle == handle and @is_without(removed, old self)
@@ -254,6 +276,8 @@ pub inline fn Urn.draw_and_remove(edit self, ticket: Int) -> Removed<T> fails Re
 
 // Lists the items in the order that tickets are dealt to them.
 pub fn Urn.entries(self) -> List<Entry<T>> {
+  claim never panics
+  claim terminates
   claim result.size == @size() and result.sum(entry => entry.weight) == @total()
   claim every handle: Handle<T> {
     @has(handle) == any entry in result { entry.handle == handle }
