@@ -44,6 +44,7 @@ pub inline fn Tree.weight(self, at: Size) -> Weight {
 pub inline fn Tree.grow(edit self) {
   claim @weights() == (old self).weights() + [0]
   claim never panics
+  claim row_visits() <= log8(@blocks.size) + 2 and block_visits() <= 1
 
   if @blocks.size % block_size == 0 {
     make_room(edit @levels, @blocks.size / block_size, @total, proof_only(@blocks.weights))
@@ -51,6 +52,7 @@ pub inline fn Tree.grow(edit self) {
 
   proof zero_changes_no_row(@levels, old @blocks.weights)
   @blocks.grow()
+  proof is_shallow(self)
 }
 
 pub inline fn Tree.set(edit self, at: Size, weight: Int) {
@@ -171,6 +173,7 @@ fn make_room(
   proved require every level, rows in levels { holds_sums(rows, level, weights) }
   claim has_shape(levels, block + 1)
   claim every level, rows in levels { holds_sums(rows, level, weights) }
+  claim row_visits() <= levels.size + 2
 
   var at = block, level = 0
   while at > 0 {
@@ -180,6 +183,7 @@ fn make_room(
     }
 
     invariant every i in 0..level { places(old levels, block, i) % row_size == 0 }
+    invariant row_visits() <= level
     decreases at
 
     proof spans_at_the_end(old levels, weights, level)

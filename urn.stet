@@ -164,6 +164,8 @@ pub inline fn Urn.add(edit self, take item: T, weight: Int) -> Handle<T> fails R
     }
   }
 
+  claim row_visits() <= 2 * log8(@slot_count()) + 2 and block_visits() <= 3
+
   check_weight(weight, @total())
   slot = if @vacancies > 0 { @last_freed } else { @slots.size }
   if @vacancies > 0 {
@@ -191,6 +193,8 @@ pub fn Urn.remove(edit self, handle: Handle<T>) -> Removed<T>? {
   } else {
     identical(self, old self)
   }
+
+  claim row_visits() <= log8((old self).slot_count()) and block_visits() <= 3
 
   @take_out(try @slot_of(handle))
 }

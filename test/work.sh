@@ -7,16 +7,22 @@ set -eu
 scratch=$(mktemp -d)
 trap 'rm -rf "$scratch"' EXIT
 
+# Each size has its own line, since the report leaves out some costs when a line has many cases.
 stet eval test/work.stet --cost --for 2m <<END | tee "$scratch/report"
-make_calls(each(Call.all), each(1024, 1048576))
+make_calls(each(Call.all), each([1024]))
+make_calls(each(Call.all), each([1048576]))
 END
-grep -q '=> ok (all 8 cases)' "$scratch/report"
+[ "$(grep -c '=> ok (all 6 cases)' "$scratch/report")" = 2 ]
 
 work() { sed -n "s/^ *cost for (:*$1, $2): \([0-9]*\) units.*/\1/p" "$scratch/report" | grep .; }
 
 small_setup=$(work nothing 1024)
 large_setup=$(work nothing 1048576)
-for call in draw set_weight draw_and_remove; do
+
+# The setup's adds make new slots, and the large urn has 1024 times as many. Those below reuse slots.
+[ "$large_setup" -le $((small_setup * 1024 * 5 / 2)) ]
+
+for call in add remove draw set_weight draw_and_remove; do
   small=$(work $call 1024)
   large=$(work $call 1048576)
   small=$((small - small_setup))

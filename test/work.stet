@@ -1,7 +1,7 @@
 // The calls whose work test/work.sh counts.
 import urn { Urn }
 
-pub type Call = nothing | draw | set_weight | draw_and_remove
+pub type Call = nothing | add | remove | draw | set_weight | draw_and_remove
 
 // Makes 64 calls, spread over an urn that has heavy blocks, and reused and vacant slots.
 pub fn make_calls(call: Call, size: Int) {
@@ -15,10 +15,14 @@ pub fn make_calls(call: Call, size: Int) {
 
   for part in 0..64 {
     ticket = numbers.total() / 65 * (part + 1)
+    handle = handles[size / 130 * (part + 1) * 2]
+    weight = 1 << (part % 32)
     match call {
       :nothing => {}
+      :add => _ = numbers.add(part, weight)
+      :remove => _ = numbers.remove(handle)
       :draw => _ = numbers.draw(ticket)
-      :set_weight => numbers.set_weight(handles[size / 130 * (part + 1) * 2], 1 << (part % 32))
+      :set_weight => numbers.set_weight(handle, weight)
       :draw_and_remove => _ = numbers.draw_and_remove(ticket)
     }
   }
