@@ -85,7 +85,7 @@ The public claims are in urn.stet, and the rules that span several calls are in 
 
 **Where the proofs stop**
 - *Types of item.* `stet prove` checks the claims for urns of Int, of Text, and of a type that can't be copied and needn't equal itself. slow/any_item.sh proves them for any type, as `stet publish` does. That takes a few minutes, so CI doesn't run it. Run it after you change the code or a claim.
-- *Logarithmic time.* The bound counts visits, and not instructions. It doesn't say that a visit takes constant time, or limit the work outside rows and blocks, such as looking up a handle or freeing a slot. Those are only tested. A visit is a call that `row_visits` or `block_visits` lists, so a new way into rows.stet or blocks.stet has to be added there.
+- *Logarithmic time.* The bound counts visits, and not instructions. It doesn't say that a visit takes constant time, or limit the work outside rows and blocks, such as looking up a handle or freeing a slot. Those are only tested. A visit is a call that `row_visits` or `block_visits` lists, so a new way into rows.stet or blocks.stet has to be added there. test/visits.sh checks that no method is left out.
 - *Size.* The claims suppose that memory doesn't run out.
 
 ## What's only tested
