@@ -5,6 +5,14 @@
   Today they may be equal. I take "an urn and a later copy" to mean a copy that was made after the
   handle was given out. Two copies are the same value, so to tell their adds apart, `add` would need
   something from outside, such as random numbers, or copies would need a call that renames them.
+  It matters for undo: after `saved = copy urn`, `a = urn.add("a", 1)`, `urn = saved` and
+  `urn.add("b", 1)`, `urn.remove(a)` removes "b".
+- Should a refused `add` hand its item back? Today it drops it, so one that can't be copied is lost
+  unless the caller tests the weight against `total()` first. To hand it back, `add` would need a
+  failure or a result of its own, in place of the `Refusal` that the other calls share.
+- Does "items of any type" include borrows, such as `Str`, and `must finish` types? Today neither
+  compiles. For the second, `add` would have to hand a refused item back, and the urn itself would
+  have to be finished.
 
 ## Rules that must always hold
 1. Of all the tickets below the total, an item wins exactly as many as it weighs, so an item that
@@ -25,6 +33,4 @@
    last, or else goes at the end. So the same calls and tickets always give me the same draws.
 
 ## Other rules
-- A refused `add` doesn't hand its item back. That matters only for an item that can't be copied,
-  and a caller can test the weight against `total()` first.
 - Equal items that are added separately are separate entries, each with its own handle and weight.

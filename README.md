@@ -1,5 +1,5 @@
 # urn
-A Stet package: an urn that draws items in exact proportion to their integer weights, with or without replacement, while the weights keep changing. Items can be of any type that owns its data. A Fenwick tree makes drawing and reweighting logarithmic.
+A Stet package: an urn that draws items in exact proportion to their integer weights, with or without replacement, while the weights keep changing. Items can be of any type that owns its data, unless it's a `must finish` type. A Fenwick tree makes drawing and reweighting logarithmic.
 
 Add this folder to your program with `stet add PATH/TO/urn local/urn`, and then:
 
@@ -41,11 +41,11 @@ demo/main.stet has a biased shuffle and a chemical simulation. To run it: `stet 
 
 **Handles.** A handle finds nothing once its item is removed, even after the slot is reused. Use it only with the urn that it came from, or a later copy: in another urn it may find some other item.
 
-Two handles from one urn are equal exactly when they came from the same `add`, even after the item is reweighted or removed, or its slot is reused. So `urn.draw(ticket).handle == ballad` says which item was drawn, and handles can be keys of a `Map` or members of a `Set`, whatever the type of item. A copy of an urn keeps the handles that were given out before it was made. After that the two urns go their own ways, and an `add` to each may return equal handles, as it may in two unrelated urns.
+Two handles from one urn are equal exactly when they came from the same `add`, even after the item is reweighted or removed, or its slot is reused. So `urn.draw(ticket).handle == ballad` says which item was drawn, and handles can be keys of a `Map` or members of a `Set`, whatever the type of item. A copy of an urn keeps the handles that were given out before it was made. After that the two urns go their own ways, and an `add` to each may return equal handles, as it may in two unrelated urns. So if you go back to an earlier copy, as an undo does, drop the handles that you've been given since it was made.
 
 **Order.** Tickets are dealt slot by slot. A new item takes the slot that was freed last, or else a new one at the end, so the same calls and tickets always give the same draws. The urn keeps as many slots as the most items that it has held at once.
 
-**Refusals.** A refused call fails with a `Refusal`, and leaves the urn as it was. If several of these apply, it gives the first.
+**Refusals.** A refused call fails with a `Refusal`, and leaves the urn as it was. If several of these apply, it gives the first. A refused `add` drops its item, so if that can't be copied, check the weight first.
 
 | Refusal | When |
 |-|-|
@@ -54,6 +54,8 @@ Two handles from one urn are equal exactly when they came from the same `add`, e
 | `:no_such_item` | `set_weight` for an item that isn't in the urn |
 | `:negative_weight` | A weight below zero |
 | `:total_overflow` | A change that would take the total past 2^63 - 1 |
+
+**Panics.** `stet add` says that the package has guards that could panic. Its claims rule those out, and your own `claim never panics` can rest on them. But a program that says `must not panic` is refused, since that line doesn't use a package's claims. `must only panic explicitly` works.
 
 ## Speed
 Nanoseconds a call on one machine, with random tickets and handles, from bench/main.stet:
@@ -67,7 +69,7 @@ Nanoseconds a call on one machine, with random tickets and handles, from bench/m
 
 Filling a large urn takes about 20 ns an item. bench/load.stet times whole simulations and shuffles, and bench/corners.stet times tiny urns, huge weights, large items and reused slots.
 
-The Fenwick tree is over blocks of 32 weights, and is stored in rows of one cache line. A weight takes about 4.5 bytes with its share of the tree, and a handle takes 8. Once a block is given a weight of 2^26 or more, each of its weights takes 8 bytes more. Reusing a slot adds 8 bytes for it and for each slot before it, the first time.
+The Fenwick tree is over blocks of 32 weights, and is stored in rows of one cache line. A weight takes about 4.5 bytes with its share of the tree, and a handle takes 8. Once a block is given a weight of 2^26 or more, each of its weights takes 8 bytes more. Reusing a slot adds 8 bytes for it and for each slot before it, the first time. That one `add` takes time in proportion, up to about 50 ms with ten million slots, so an `add` is only logarithmic on average.
 
 ## What's proved
 - Across all tickets, each item is drawn exactly as many times as it weighs, so one that weighs zero never is.
