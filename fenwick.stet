@@ -124,6 +124,11 @@ inline fn Tree.find_block(self, ticket: Int) -> (Size, Int) {
 
     proof level_is_spanned(@levels, @weights(), level + 1, at)
     (place, rest) = rows[at].find(left)
+
+    // Don't prune these. Importers don't get proofs/found, and without them their search gives up.
+    spec below = at * row_size + place
+    prove rest == ticket - first_ticket(@weights(), level, below) by { cases place }
+    prove ticket < first_ticket(@weights(), level, below + 1) by { cases place }
     left = rest
     at = at * row_size + place
   }
