@@ -55,7 +55,7 @@ Two handles from one urn are equal exactly when they came from the same `add`, e
 | `:negative_weight` | A weight below zero |
 | `:total_overflow` | A change that would take the total past 2^63 - 1 |
 
-**Panics.** `stet add` says that the package has guards that could panic. Its claims rule those out, and your own `claim never panics` can rest on them. But a program that says `must not panic` is refused, since that line doesn't use a package's claims. `must only panic explicitly` works.
+**Panics.** `stet add` says that the package has guards that could panic. The claims below rule those out, but a program that says `must not panic` is refused all the same. `must only panic explicitly` works. A `claim never panics` of your own makes your release prove the urn's code again, which is a long search.
 
 ## Speed
 Nanoseconds a call on one machine, with random tickets and handles, from bench/main.stet:
@@ -94,6 +94,6 @@ The public claims are in urn.stet, and the rules that span several calls are in 
 - test/work.sh counts all the work of `add`, `remove`, `draw`, `set_weight` and `draw_and_remove`, with a thousand slots and with a million, and checks that its average grows no faster than the tree's depth.
 - tests/ has examples, which include handles as keys of maps and sets, and compares the whole urn with a plain list. tests/large.tests does that for some 17,500 items, with four levels, heavy blocks and reused slots in one urn.
 - fenwick.tests compares the tree with a textbook one, and test/load.sh checks that an optimized build makes the same draws as that did.
-- test/importer.sh runs the tests in tests/ and the examples in a separate program that imports the package, and checks that such a program can't make up a handle or alter one. It releases this page's example, and test/release.sh releases a program that makes every call and has claims of its own.
+- test/importer.sh runs the tests in tests/ and the examples in a separate program that imports the package, and checks that such a program can't make up a handle or alter one. It releases this page's example, and test/release.sh releases a program that makes every call and has claims of its own. slow/never_panics.sh adds a `claim never panics` around `draw_and_remove`. That takes over a minute, so CI doesn't run it. Run it after you change the code or a proof.
 
 Time and memory are only measured. Nothing can check that your tickets are uniform.

@@ -1,7 +1,7 @@
 #!/bin/sh
 # A user has to be able to ship a program that makes any of the urn's calls. Their release checks
 # the package's code again, for their type of item and their arguments, and can refuse what passes
-# in this folder.
+# in this folder. An argument, if there is one, is a further claim for the user's function.
 set -eu
 
 package=$PWD
@@ -13,7 +13,7 @@ cd "$scratch/app"
 stet add "$package" local/urn
 
 # The numbers come from outside, since a guard can be easier to prove for a constant.
-cat > src/main.stet <<'END'
+cat > src/main.stet <<END
 must only panic explicitly
 
 import local/urn { Urn }
@@ -22,10 +22,9 @@ data Song { title: Text }
 
 // A user's own claims can rest on the package's.
 fn play(edit songs: Urn<Song>, ticket: Int) -> Int {
-  claim never panics
   claim succeeds == (0 <= ticket < (old songs).total())
   claim if succeeds { result > 0 and songs.total() == (old songs).total() - result }
-
+  ${1:-}
   songs.draw_and_remove(ticket).weight
 }
 
