@@ -107,6 +107,8 @@ pub fn is_overtaken<T: Owned>(
 
   (first, second) = (items.draw(earlier.0).handle, items.draw(earlier.1).handle)
   if first == second { return false }
+
+  // The lower ticket drew the earlier slot.
   prove items.comes_before(first, second) by { tickets_follow_slots(items, earlier.0, earlier.1) }
   for change in take changes {
     invariant items.is_spent(first) or items.slot(first) == (old items).slot(first)
@@ -115,6 +117,7 @@ pub fn is_overtaken<T: Owned>(
     apply(edit items, change) catch _ {}
   }
 
+  // Each has kept its slot or left the urn, so they haven't swapped.
   prove not items.comes_before(second, first)
   proof tickets_follow_slots(items, later.0, later.1)
   items.draw(later.0).handle == second and items.draw(later.1).handle == first
