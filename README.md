@@ -81,14 +81,14 @@ The Fenwick tree is over blocks of 32 weights, and is stored in rows of one cach
 - An item that's drawn without replacement leaves with all of its weight, and its handle finds nothing, whatever is added, reweighted or removed later.
 - Two adds to an urn never return equal handles, whatever is added, reweighted or removed between them.
 - With n slots, `draw`, `set_weight` and `remove` make at most log2(n) / 3 visits to the tree's rows, `draw_and_remove` twice that, and `add` twice that plus two. `draw` makes at most 8 visits to blocks of weights, `draw_and_remove` 10, and the other three 3. Rows and blocks keep their numbers private, so a search has to visit them.
-- Every call ends, and none panics, unless an urn runs out of handles, which takes more than 2^63 adds. So no index is out of range, and no sum of weights overflows.
+- Every call ends, and none panics, unless an `add` finds that the urn has run out of handles. So no index is out of range, and no sum of weights overflows.
 
 The public claims are in urn.stet, and the rules that span several calls are in proved.stet.
 
 **Where the proofs stop**
 - *Types of item.* `stet prove` checks the claims for urns of Int, of Text, and of a type that can't be copied and needn't equal itself. slow/any_item.sh proves them for any type, as `stet publish` does. That takes a few minutes, so CI doesn't run it. Run it after you change the code or a claim.
 - *Logarithmic time.* The bound counts visits, and not instructions. It doesn't say that a visit takes constant time, or limit the work outside rows and blocks, such as looking up a handle or freeing a slot. Those are only tested. A visit is a call that `row_visits` or `block_visits` lists, so a new way into rows.stet or blocks.stet has to be added there. test/visits.sh checks that no method is left out.
-- *Size.* The claims suppose that memory doesn't run out.
+- *Size.* The claims suppose that memory doesn't run out. Running out of handles takes more than 2^63 adds, but no claim says so. It's checked at run time.
 
 ## What's only tested
 - test/work.sh counts all the work of `add`, `remove`, `draw`, `set_weight` and `draw_and_remove`, with a thousand slots and with a million, and checks that its average grows no faster than the tree's depth.
