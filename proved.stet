@@ -7,11 +7,12 @@ must only panic explicitly
 
 import ./urn { Handle, Urn }
 
-// Across all the tickets, an item is drawn exactly as many times as it weighs.
+// Across all the tickets, an item that's aside is never drawn, and any other is drawn exactly as
+// many times as it weighs.
 pub fn tickets_won<T: Owned>(items: Urn<T>, handle: Handle<T>) -> Int {
-  claim succeeds and result == (items.weight(handle) else 0)
+  spec weight = if items.is_aside(handle) { 0 } else { items.weight(handle) else 0 }
+  claim succeeds and result == weight
 
-  spec weight = items.weight(handle) else 0
   var wins = 0
   for ticket in 0..items.total() {
     invariant wins == min(max(ticket - items.first_ticket(handle), 0), weight)

@@ -8,6 +8,7 @@ pub module
 import ./blocks { block_size, block_visits, sum_before }
 import ./fenwick { log8 }
 import ./ids { Ids }
+import ./line { Line }
 import ./rows { row_visits }
 
 // Refers to an item in an urn, and finds nothing once that item is removed. Nothing ties it to one
@@ -53,7 +54,8 @@ type Slot<T: Owned> { marker: [u8; 0] = [], contents: Contents<T> }
 
 fn Slot.is_held(self) -> Bool { @contents is :held(_) }
 
-// Each slot's weight is in the tree, at the same index. A vacant slot weighs zero.
+// Each slot's weight is in the tree, at the same index. A vacant slot weighs zero there, and so
+// does one that's set aside, whose own weight is in `line`.
 // `chain` lists the vacant slots, oldest first. It's only in proofs, and takes no memory.
 pub type Urn<T: Owned> {
   slots: List<Slot<T>>,
@@ -62,6 +64,7 @@ pub type Urn<T: Owned> {
   chain: ProofOnly<List<Size>>,
   ids: Ids,
   tree: fenwick.Tree,
+  line: Line,
 }
   claim @tree.blocks.size == @slots.size
   claim every at, slot in @slots { slot.is_held() or @tree.weight(at) == 0 }
@@ -74,11 +77,19 @@ pub type Urn<T: Owned> {
   claim every j in 0..@chain.size {
     every i in 0..j { @chain[i] != @chain[j] }
   }
+  claim every at: Size {
+    if @line.has(at) {
+      at < @slots.size and @slots[at].is_held() and @tree.weight(at) == 0
+    }
+  }
+  // There's always room to put everything back.
+  claim @tree.total + @line.total <= Int.max_value()
 
 pub fn Urn.new() -> Urn<T> {
   claim never panics
   claim terminates
   claim result.total() == 0 and result.size() == 0 and result.freed_slots().is_empty()
+  claim result.aside_count() == 0 and result.aside_total() == 0
   claim every handle: Handle<T> { not result.has(handle) }
 
   Urn {
@@ -88,10 +99,11 @@ pub fn Urn.new() -> Urn<T> {
     chain: proof_only([]),
     ids: Ids.new(),
     tree: fenwick.Tree.new(),
+    line: Line.new(),
   }
 }
 
-// The sum of the weights, which is also the number of tickets.
+// The number of tickets, which is the sum of the weights of the items that aren't aside.
 pub fn Urn.total(self) -> Int {
   claim never panics
   claim terminates
@@ -99,7 +111,7 @@ pub fn Urn.total(self) -> Int {
   @tree.total
 }
 
-// The number of items, including those that weigh zero.
+// The number of items, including those that weigh zero or are aside.
 pub fn Urn.size(self) -> Int {
   claim never panics
   claim terminates
@@ -125,8 +137,19 @@ pub inline fn Urn.weight(self, handle: Handle<T>) -> Int? {
   claim never panics
   claim terminates
 
-  @tree.weight(try @slot_of(handle))
+  slot = try @slot_of(handle)
+  @line.weight(slot) else @tree.weight(slot)
 }
+
+// An item that has left the urn isn't aside.
+pub fn Urn.is_aside(self, handle: Handle<T>) -> Bool {
+  @slot_of(handle) is some(slot) and @line.has(slot)
+}
+
+pub fn Urn.aside_count(self) -> Int { @line.size() }
+
+// What the items that are aside weigh together.
+pub fn Urn.aside_total(self) -> Int { @line.total }
 
 // Puts an item in the urn, and returns its handle. It takes the slot that was freed last, or else
 // a new one at the end.
@@ -135,7 +158,7 @@ pub inline fn Urn.add(edit self, take item: T, weight: Int) -> Handle<T> fails R
   claim terminates
   claim if weight < 0 {
     fails :negative_weight
-  } else if (old self).total() + weight > Int.max_value() {
+  } else if (old self).total() + (old self).aside_total() + weight > Int.max_value() {
     fails :total_overflow
   } else {
     succeeds
@@ -166,7 +189,7 @@ pub inline fn Urn.add(edit self, take item: T, weight: Int) -> Handle<T> fails R
 
   claim row_visits() <= 2 * log8(@slot_count()) + 2 and block_visits() <= 3
 
-  check_weight(weight, @total())
+  check_weight(weight, @total() + @aside_total())
   slot = if @vacancies > 0 { @last_freed } else { @slots.size }
   if @vacancies > 0 {
     :vacant(next) = replace(edit @slots[slot].contents, :held(item)) else never
@@ -196,10 +219,14 @@ pub fn Urn.remove(edit self, handle: Handle<T>) -> Removed<T>? {
 
   claim row_visits() <= log8((old self).slot_count()) and block_visits() <= 3
 
-  @take_out(try @slot_of(handle))
+  slot = try @slot_of(handle)
+  if not @line.has(slot) { return @take_out(slot) }
+  weight = @line.remove(slot)
+  Removed { ..@take_out(slot), weight }
 }
 
-// Changes an item's weight. At zero it stays in the urn, but can't be drawn.
+// Changes an item's weight. At zero it stays in the urn, but can't be drawn. If it's aside, it
+// keeps its place in line, and will come back with the new weight.
 pub inline fn Urn.set_weight(edit self, handle: Handle<T>, weight: Int) fails Refusal {
   claim never panics
   claim terminates
@@ -208,7 +235,7 @@ pub inline fn Urn.set_weight(edit self, handle: Handle<T>, weight: Int) fails Re
   } else if weight < 0 {
     fails :negative_weight
   } else if (old self).weight(handle) is some(was)
-      and (old self).total() - was + weight > Int.max_value() {
+      and (old self).total() + (old self).aside_total() - was + weight > Int.max_value() {
     fails :total_overflow
   } else {
     succeeds
@@ -219,7 +246,7 @@ pub inline fn Urn.set_weight(edit self, handle: Handle<T>, weight: Int) fails Re
     @weight(handle) == weight
       and identical(@get(handle), (old self).get(handle))
       and (old self).weight(handle) is some(was)
-      and @total() == (old self).total() - was + weight
+      and @has_gained(weight - was, (old self).is_aside(handle), old self)
   }
 
   claim @size() == (old self).size() and @differs_only_at(handle, old self)
@@ -227,8 +254,13 @@ pub inline fn Urn.set_weight(edit self, handle: Handle<T>, weight: Int) fails Re
   claim row_visits() <= log8((old self).slot_count()) and block_visits() <= 3
 
   slot = @slot_of(handle) else fail :no_such_item
-  check_weight(weight, @total() - @tree.weight(slot))
-  @tree.set(slot, weight)
+  if @line.weight(slot) is some(was) {
+    check_weight(weight, @total() + @aside_total() - was)
+    @line.set_weight(slot, weight)
+  } else {
+    check_weight(weight, @total() + @aside_total() - @tree.weight(slot))
+    @tree.set(slot, weight)
+  }
 }
 
 // Draws with replacement: returns the item that a ticket selects, and leaves it in the urn.
@@ -278,13 +310,25 @@ pub inline fn Urn.draw_and_remove(edit self, ticket: Int) -> Removed<T> fails Re
   @take_out(@find(ticket))
 }
 
-// Lists the items in the order that tickets are dealt to them.
+// Leaves an item in the urn with no tickets. It goes to the end of the line, even if it was already
+// waiting.
+pub fn Urn.set_aside(edit self, handle: Handle<T>) fails Refusal {
+  @join_line(@slot_of(handle) else fail :no_such_item)
+}
+
+// Gives an item its tickets again, wherever it is in line. If it isn't aside, nothing changes.
+pub fn Urn.put_back(edit self, handle: Handle<T>) fails Refusal {
+  slot = @slot_of(handle) else fail :no_such_item
+  if @line.has(slot) { @leave_line(slot) }
+}
+
+// Lists the items that aren't aside, in the order that tickets are dealt to them.
 pub fn Urn.entries(self) -> List<Entry<T>> {
   claim never panics
   claim terminates
-  claim result.size == @size() and result.sum(entry => entry.weight) == @total()
+  claim result.size == @size() - @aside_count() and result.sum(entry => entry.weight) == @total()
   claim every handle: Handle<T> {
-    @has(handle) == any entry in result { entry.handle == handle }
+    (@has(handle) and not @is_aside(handle)) == any entry in result { entry.handle == handle }
   }
 
   claim every at, entry in result {
@@ -310,7 +354,7 @@ pub fn Urn.entries(self) -> List<Entry<T>> {
       @comes_before(entries[at - 1].handle, entries[at].handle)
     }
 
-    if @entry_at(slot) is some(entry) { entries.push(entry) }
+    if not @line.has(slot) and @entry_at(slot) is some(entry) { entries.push(entry) }
   }
 
   entries
@@ -357,7 +401,7 @@ inline fn Urn.entry_at(self, slot: Size) -> Entry<T>? {
 
 inline fn Urn.take_out(edit self, slot: Size) -> Removed<T> {
   require slot < @slots.size
-  proved require @slots[slot].is_held()
+  proved require @slots[slot].is_held() and not @line.has(slot)
   claim result.handle == (old self).handle_at(slot) and @is_without(result, old self)
 
   (handle, weight) = (@handle_at(slot), @tree.weight(slot))
@@ -369,6 +413,16 @@ inline fn Urn.take_out(edit self, slot: Size) -> Removed<T> {
   @chain = proof_only(@chain + [slot])
   Removed { handle, item, weight }
 }
+
+fn Urn.join_line(edit self, slot: Size) {
+  require slot < @slots.size
+
+  weight = if @line.has(slot) { @line.remove(slot) } else { @tree.weight(slot) }
+  @tree.set(slot, 0)
+  @line.push(slot, weight)
+}
+
+fn Urn.leave_line(edit self, slot: Size) { @tree.set(slot, @line.remove(slot)) }
 
 fn check_ticket(ticket: Int, total: Int) fails Refusal {
   if not 0 <= ticket < total {
@@ -414,7 +468,9 @@ pub spec fn Urn.first_ticket(self, handle: Handle<T>) -> Int {
 }
 
 pub spec fn Urn.owns_ticket(self, handle: Handle<T>, ticket: Int) -> Bool {
-  @weight(handle) is some(weight) and 0 <= ticket - @first_ticket(handle) < weight
+  not @is_aside(handle)
+    and @weight(handle) is some(weight)
+    and 0 <= ticket - @first_ticket(handle) < weight
 }
 
 // Whether a handle's item has left its slot.
@@ -437,13 +493,22 @@ pub spec fn Urn.differs_only_at(self, changed: Handle<T>, before: Urn<T>) -> Boo
   }
 }
 
+// One of the two totals has changed by this much, and the other hasn't changed.
+pub spec fn Urn.has_gained(self, weight: Int, is_aside: Bool, before: Urn<T>) -> Bool {
+  if is_aside {
+    @total() == before.total() and @aside_total() == before.aside_total() + weight
+  } else {
+    @total() == before.total() + weight and @aside_total() == before.aside_total()
+  }
+}
+
 // This urn is `before`, with just that item and its weight taken out, and its slot freed last.
 pub spec fn Urn.is_without(self, removed: Removed<T>, before: Urn<T>) -> Bool {
   identical(before.get(removed.handle), some(removed.item))
     and before.weight(removed.handle) == removed.weight
     and not @has(removed.handle)
     and @is_spent(removed.handle)
-    and @total() == before.total() - removed.weight
+    and @has_gained(-removed.weight, before.is_aside(removed.handle), before)
     and @size() == before.size() - 1
     and @differs_only_at(removed.handle, before)
     and before.slot(removed.handle) is some(freed)
