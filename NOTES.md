@@ -1,7 +1,11 @@
 # Notes
 
 ## Open questions
-None.
+- Is it all right that `draw_and_set_aside` passes its answer to a function, where `draw` returns
+  it? A draw's answer borrows the item, and in Stet a call that edits the urn can't return a borrow
+  from it. So I write `title = songs.draw_and_set_aside(ticket, drawn => copy drawn.item)`, which is
+  one call, with an ordinary draw's answer, for every type of item. To return an answer instead, it
+  would have to leave the item out, or only work for items that can be copied.
 
 ## Rules that must always hold
 1. Of all the tickets below the total, an item that's aside wins none, and every other item wins
@@ -32,3 +36,4 @@ None.
 ## Other rules
 - Equal items that are added separately are separate entries, each with its own handle and weight.
 - An urn that never sets anything aside pays next to nothing for the line, in time or in memory.
+- If the function that I give `draw_and_set_aside` fails, the item isn't set aside.

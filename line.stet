@@ -30,11 +30,15 @@ pub inline fn Line.weight(self, slot: Size) -> Weight? {
 
 pub inline fn Line.has(self, slot: Size) -> Bool { @weight(slot) is not none }
 
-// The slot that comes next after this one.
-pub fn Line.behind(self, slot: Size) -> Size? {
-  require @has(slot)
+// From first to last.
+pub fn Line.slots(self) -> List<Size> {
+  var slots = List<Size>(), next = @first
+  while next is some(slot) {
+    slots.push(slot)
+    next = @links[slot].behind
+  }
 
-  @links[slot].behind
+  slots
 }
 
 // Adds a slot at the end.

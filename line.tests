@@ -1,13 +1,5 @@
 // Each slot with its weight, from first to last.
-fn Line.walk(self) -> List<(Int, Int)> {
-  var waiting = List<(Int, Int)>(), next = @first
-  while next is some(slot) {
-    waiting.push((slot, @links[slot].weight))
-    next = @behind(slot)
-  }
-
-  waiting
-}
+fn Line.walk(self) -> List<(Int, Int)> { @slots().map(slot => (slot, @links[slot].weight)) }
 
 test "a slot can leave from the front, the middle or the end, and join again" {
   var line = Line.new()

@@ -310,6 +310,21 @@ pub inline fn Urn.draw_and_remove(edit self, ticket: Int) -> Removed<T> fails Re
   @take_out(@find(ticket))
 }
 
+// Draws an item, and sets it aside. A call that edits the urn can't return a borrow of an item, so
+// this passes the draw's answer to `use`, and returns what that does. If `use` fails, the item
+// isn't set aside.
+pub fn Urn.draw_and_set_aside<T: Owned, R: Owned, E>(
+  edit self,
+  ticket: Int,
+  use: fn(Entry<T>) -> R fails E,
+) -> R fails Refusal | E {
+  check_ticket(ticket, @total())
+  slot = @find(ticket)
+  used = use(@entry_at(slot) else panic("a slot that has weight holds an item"))
+  @join_line(slot)
+  used
+}
+
 // Leaves an item in the urn with no tickets. It goes to the end of the line, even if it was already
 // waiting.
 pub fn Urn.set_aside(edit self, handle: Handle<T>) fails Refusal {
@@ -320,6 +335,22 @@ pub fn Urn.set_aside(edit self, handle: Handle<T>) fails Refusal {
 pub fn Urn.put_back(edit self, handle: Handle<T>) fails Refusal {
   slot = @slot_of(handle) else fail :no_such_item
   if @line.has(slot) { @leave_line(slot) }
+}
+
+// Puts back the item that's first in line and returns its handle, or none if nothing waits.
+pub fn Urn.put_back_first(edit self) -> Handle<T>? {
+  slot = try @line.first
+  @leave_line(slot)
+  @handle_at(slot)
+}
+
+pub fn Urn.put_all_back(edit self) {
+  while @line.first is some(slot) { @leave_line(slot) }
+}
+
+// Lists the items that are aside, from the first in line to the last.
+pub fn Urn.aside_entries(self) -> List<Entry<T>> {
+  @line.slots().map(slot => @aside_entry_at(slot))
 }
 
 // Lists the items that aren't aside, in the order that tickets are dealt to them.
@@ -397,6 +428,12 @@ inline fn Urn.entry_at(self, slot: Size) -> Entry<T>? {
 
   :held(item) = @slots[slot].contents else return none
   Entry { handle: @handle_at(slot), item, weight: @tree.weight(slot) }
+}
+
+fn Urn.aside_entry_at(self, slot: Size) -> Entry<T> {
+  weight = @line.weight(slot) else panic("the slot is in line")
+  :held(item) = @slots[slot].contents else panic("a slot that's in line holds an item")
+  Entry { handle: @handle_at(slot), item, weight }
 }
 
 inline fn Urn.take_out(edit self, slot: Size) -> Removed<T> {

@@ -1,4 +1,5 @@
 // Setting items aside, and putting them back.
+import random
 import urn { Entry, Handle, Urn }
 
 const most = Int.max_value()
@@ -59,4 +60,110 @@ test "the limit covers all weights together, aside or not" {
   letters.put_back(x)
   expect letters.total() == most
   expect letters.draw(most - 2).item == "X" and letters.draw(most - 1).item == "Y"
+}
+
+test "the line keeps its order through draws, new weights, adds and removals" {
+  var letters = Urn<Text>.new()
+  [a, b, c, d] = add_four(edit letters)
+  letters.set_aside(b)
+  letters.put_back(b)
+
+  for (ticket, handle, entry) in [(5, d, "D4"), (0, a, "A3"), (1, b, "B2")] {
+    answer = letters.draw_and_set_aside(ticket, drawn => (drawn.handle, shown([drawn])))
+    expect answer == (handle, entry)
+  }
+
+  expect letters.draw_and_set_aside(0, drawn => drawn.handle) fails :no_weight_left
+  expect shown(letters.aside_entries()) == "D4 A3 B2"
+  letters.set_aside(d)
+  expect letters.aside_entries().map(entry => entry.handle) == [a, b, d]
+  expect letters.put_back_first() == a and letters.total() == 3
+  letters.put_all_back()
+  expect letters.total() == 9 and shown(letters.entries()) == "A3 B2 C0 D4"
+  expect letters.put_back_first() is none
+
+  // An item that weighs zero can wait, and comes back with its new weight.
+  letters.set_aside(c)
+  letters.set_aside(a)
+  letters.set_weight(c, 5)
+  expect letters.total() == 6
+  expect shown(letters.aside_entries()) == "C5 A3" and letters.aside_total() == 8
+  expect letters.put_back_first() == c
+  expect letters.total() == 11 and winners(letters) == "BBCCCCCDDDD"
+
+  // Only a removal frees a waiting item's slot.
+  letters.set_aside(b)
+  letters.set_aside(d)
+  _ = letters.add("E", 1)
+  expect letters.remove(b) is some(removed) and removed.item == "B" and removed.weight == 2
+  expect letters.total() == 6
+  expect shown(letters.aside_entries()) == "A3 D4" and letters.aside_total() == 7
+  f = letters.add("F", 6)
+  expect shown(letters.entries()) == "F6 C5 E1"
+  expect not letters.is_aside(f) and not letters.is_aside(b)
+  expect letters.set_aside(b) fails :no_such_item
+  expect letters.put_back(b) fails :no_such_item
+  letters.put_all_back()
+  expect shown(letters.entries()) == "A3 F6 C5 D4 E1" and letters.total() == 19
+}
+
+test "a player doesn't repeat its last two songs, and a copy's line goes its own way" {
+  var songs = Urn<Int>.new(), played = List<Int>()
+  for song in 1..=5 { _ = songs.add(song, song) }
+  for _ in 0..7 {
+    played.push(songs.draw_and_set_aside(songs.total() - 1, drawn => copy drawn.item))
+    if songs.aside_count() > 2 { _ = songs.put_back_first() }
+  }
+
+  expect played == [5, 4, 3, 5, 4, 3, 5]
+
+  var later = copy songs
+  expect later.aside_entries().map(entry => entry.item) == [3, 5]
+  later.put_all_back()
+  expect later.total() == 15
+  expect songs.aside_entries().map(entry => entry.item) == [3, 5] and songs.total() == 7
+}
+
+unique type Prize { name: Text, value: fn(Int) -> Int }
+
+fn doubled(n: Int) -> Int { 2 * n }
+
+test "an item that can't be copied or compared can be edited while it's aside" {
+  var prizes = Urn<Prize>.new()
+  handle = prizes.add(Prize { name: "bicycle", value: doubled }, 2)
+  expect prizes.draw_and_set_aside(1, drawn => drawn.item.name == "bicycle")
+  if edit prizes.get(handle) is some(prize) { prize.name = "tandem" }
+  expect prizes.aside_entries()[0].item.name == "tandem"
+  prizes.put_back(handle)
+  drawn = prizes.draw(0)
+  expect drawn.item.name == "tandem" and drawn.handle == handle and drawn.weight == 2
+}
+
+type Unplayable {}
+
+fn play(title: Str) {
+  if title == "B" { fail Unplayable {} }
+}
+
+test "an item isn't set aside if the function that's given it fails" {
+  var letters = Urn<Text>.new(), full = Urn<Text>.new()
+  _ = add_four(edit letters)
+  letters.draw_and_set_aside(0, drawn => play(drawn.item))
+  expect letters.draw_and_set_aside(0, drawn => play(drawn.item)) fails Unplayable {}
+
+  // Its failure may be another urn's refusal.
+  _ = full.add("X", most)
+  expect letters.draw_and_set_aside(0, drawn => full.add(drawn.item, 1)) fails :total_overflow
+  expect shown(letters.aside_entries()) == "A3" and winners(letters) == "BBDDDD"
+}
+
+test "five distinct items can be kept, and then the urn is as it was" (seed: Int) {
+  var letters = Urn<Text>.new(), rng = random.new(seed), sample = List<Text>()
+  for letter in ["A", "B", "C", "D", "E", "F"] { _ = letters.add(letter, 2) }
+  for _ in 0..5 {
+    sample.push(letters.draw_and_set_aside(rng.below(letters.total()), drawn => copy drawn.item))
+  }
+
+  letters.put_all_back()
+  expect Set.of(sample).size == 5 and winners(letters) == "AABBCCDDEEFF"
 }
