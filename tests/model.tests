@@ -7,13 +7,20 @@ const most = Int.max_value()
 // Items are numbered as they're added, and a number is never used again.
 data Ball { number: Int, weight: Int }
 
-type Model { places: List<Ball?> = [], freed: List<Int> = [] }
+// `line` has the numbers of the items that are aside, which stay in `places`.
+type Model { places: List<Ball?> = [], freed: List<Int> = [], line: List<Int> = [] }
 
 fn Model.balls(self) -> List<Ball> { @places.filter_map(place => place) }
 
-fn Model.total(self) -> i128 {
+fn Model.in_play(self) -> List<Ball> { @balls().filter(ball => not @line.has(ball.number)) }
+
+fn Model.waiting(self) -> List<Ball> {
+  @line.flat_map(number => @balls().filter(ball => ball.number == number))
+}
+
+fn total_of(balls: [Ball]) -> i128 {
   var total: i128 = 0
-  for ball in @balls() { total += ball.weight }
+  for ball in balls { total += ball.weight }
   total
 }
 
@@ -22,7 +29,7 @@ fn Model.place_of(self, number: Int) -> Int? { @places.find_where(ball => ball?.
 // The model makes a change on a copy, and keeps it only if the outcome is allowed.
 fn Model.keep(edit self, take changed: Model) fails Refusal {
   if changed.balls().any(ball => ball.weight < 0) { fail :negative_weight }
-  if changed.total() > most { fail :total_overflow }
+  if total_of(changed.balls()) > most { fail :total_overflow }
   self = changed
 }
 
@@ -47,13 +54,24 @@ fn Model.set_weight(edit self, number: Int, weight: Int) fails Refusal {
 fn Model.remove(edit self, number: Int) -> Ball? {
   at = try @place_of(number)
   @freed.push(at)
+  @line.retain(other => other != number)
   @places[at].take()
 }
 
+fn Model.put_back(edit self, number: Int) fails Refusal {
+  if @place_of(number) is none { fail :no_such_item }
+  @line.retain(other => other != number)
+}
+
+fn Model.set_aside(edit self, number: Int) fails Refusal {
+  @put_back(number)
+  @line.push(number)
+}
+
 fn Model.draw(self, ticket: Int) -> Ball fails Refusal {
-  if @balls().all(ball => ball.weight == 0) { fail :no_weight_left }
+  if @in_play().all(ball => ball.weight == 0) { fail :no_weight_left }
   var left = ticket
-  for ball in @balls() {
+  for ball in @in_play() {
     if 0 <= left < ball.weight { return ball }
     if left >= 0 { left -= ball.weight }
   }
@@ -65,12 +83,12 @@ fn Model.draw(self, ticket: Int) -> Ball fails Refusal {
 type Amount = small(u8) | exactly(Int) | near_total(Nudge) | near_room(Nudge)
 type Nudge = Int where -2 <= it <= 2
 
-fn Amount.value(self, total: Int) -> Int {
+fn Amount.value(self, total: Int, room: Int) -> Int {
   match self {
     :small(n) => Int(n) % 8
     :exactly(n) => n
     :near_total(nudge) => total.saturating_add(nudge)
-    :near_room(nudge) => (most - total).saturating_add(nudge)
+    :near_room(nudge) => room.saturating_add(nudge)
   }
 }
 
@@ -81,6 +99,14 @@ type Step =
   | remove(u16)
   | draw(Amount)
   | draw_and_remove(Amount)
+  | draw_and_set_aside(Amount)
+  | set_aside(u16)
+  | put_back(u16)
+  | put_back_first
+  | put_all_back
+
+// What becomes of an item that's drawn.
+type Fate = stays | removed | set_aside
 
 // `handles` has each item's handle, by its number.
 type Pair { real: Urn<Int> = Urn.new(), model: Model = Model {}, handles: List<Handle<Int>> = [] }
@@ -89,6 +115,12 @@ fn refusal_of(call: fn() fails Refusal) -> Refusal? {
   call() catch refusal { return refusal }
   none
 }
+
+type Parts = (Handle<Int>, Int, Int)
+
+fn parts_of(entry: urn.Entry<Int>) -> Parts { (entry.handle, entry.item, entry.weight) }
+
+fn Pair.parts_for(self, ball: Ball) -> Parts { (@handles[ball.number], ball.number, ball.weight) }
 
 fn Pair.add(edit self, weight: Int) {
   number = @handles.size
@@ -102,31 +134,37 @@ fn Pair.add(edit self, weight: Int) {
   expect actual == expected
 }
 
-fn Pair.draw(edit self, ticket: Int, removes: Bool) {
+fn Pair.draw(edit self, ticket: Int, fate: Fate) {
   ball = @model.draw(ticket) catch expected {
     expect refusal_of(() => { _ = @real.draw(ticket) }) == expected
     expect refusal_of(() => { _ = @real.draw_and_remove(ticket) }) == expected
+    expect refusal_of(() => @real.draw_and_set_aside(ticket, _ => { expect false })) == expected
     return
   }
 
-  expected = (@handles[ball.number], ball.number, ball.weight)
-  if removes {
-    _ = @model.remove(ball.number)
-    drawn = @real.draw_and_remove(ticket)
-    expect (drawn.handle, drawn.item, drawn.weight) == expected
-  } else {
-    drawn = @real.draw(ticket)
-    expect drawn.handle == expected.0 and drawn.item == expected.1 and drawn.weight == expected.2
+  expected = @parts_for(ball)
+  match fate {
+    :stays => expect parts_of(@real.draw(ticket)) == expected
+    :removed => {
+      _ = @model.remove(ball.number)
+      drawn = @real.draw_and_remove(ticket)
+      expect (drawn.handle, drawn.item, drawn.weight) == expected
+    }
+    :set_aside => {
+      @model.set_aside(ball.number)
+      expect @real.draw_and_set_aside(ticket, parts_of) == expected
+    }
   }
 }
 
 fn Pair.take_step(edit self, step: Step) {
   total = @real.total()
+  room = Int(most - total_of(@model.balls()))
   match step {
-    :add(weight) => @add(weight.value(total))
+    :add(weight) => @add(weight.value(total, room))
     :set_weight(pick, amount) => if not @handles.is_empty() {
       number = Int(pick) % @handles.size
-      weight = amount.value(total)
+      weight = amount.value(total, room)
       expected = refusal_of(() => @model.set_weight(number, weight))
       expect refusal_of(() => @real.set_weight(@handles[number], weight)) == expected
     }
@@ -135,25 +173,46 @@ fn Pair.take_step(edit self, step: Step) {
       removed = @real.remove(@handles[number])
       expect removed.map(it => Ball { number: it.item, weight: it.weight }) == @model.remove(number)
     }
-    :draw(ticket) => @draw(ticket.value(total), removes: false)
-    :draw_and_remove(ticket) => @draw(ticket.value(total), removes: true)
+    :draw(ticket) => @draw(ticket.value(total, room), :stays)
+    :draw_and_remove(ticket) => @draw(ticket.value(total, room), :removed)
+    :draw_and_set_aside(ticket) => @draw(ticket.value(total, room), :set_aside)
+    :set_aside(pick) => if not @handles.is_empty() {
+      number = Int(pick) % @handles.size
+      expected = refusal_of(() => @model.set_aside(number))
+      expect refusal_of(() => @real.set_aside(@handles[number])) == expected
+    }
+    :put_back(pick) => if not @handles.is_empty() {
+      number = Int(pick) % @handles.size
+      expected = refusal_of(() => @model.put_back(number))
+      expect refusal_of(() => @real.put_back(@handles[number])) == expected
+    }
+    :put_back_first => {
+      expected = if @model.line.is_empty() { none } else { some(@handles[@model.line.remove(0)]) }
+      expect @real.put_back_first() == expected
+    }
+    :put_all_back => {
+      @model.line.clear()
+      @real.put_all_back()
+    }
   }
 }
 
 fn Pair.expect_same(self) {
-  balls = @model.balls()
-  expect @real.total() == @model.total() and @real.size() == balls.size
-  expect @real.entries().map(entry => Ball { number: entry.item, weight: entry.weight }) == balls
-  expect @real.entries().map(entry => entry.handle) == balls.map(ball => @handles[ball.number])
+  (balls, in_play, waiting) = (@model.balls(), @model.in_play(), @model.waiting())
+  expect @real.total() == total_of(in_play) and @real.size() == balls.size
+  expect @real.aside_total() == total_of(waiting) and @real.aside_count() == waiting.size
+  expect @real.entries().map(parts_of) == in_play.map(ball => @parts_for(ball))
+  expect @real.aside_entries().map(parts_of) == waiting.map(ball => @parts_for(ball))
   for number, handle in @handles {
     ball = balls.first_where(ball => ball.number == number)
     expect @real.get(handle) == ball?.number and @real.weight(handle) == ball?.weight
     expect @real.has(handle) == (ball is not none)
+    expect @real.is_aside(handle) == @model.line.has(number)
   }
 
   // The first and last ticket of each item.
   var start = 0
-  for ball in balls {
+  for ball in in_play {
     if ball.weight == 0 { continue }
     expect @real.draw(start).item == ball.number
     start += ball.weight
@@ -188,4 +247,30 @@ test "after a long run, each item wins exactly as many tickets as it weighs" {
   var wins = List.filled(pair.handles.size, 0)
   for ticket in 0..pair.real.total() { wins[pair.real.draw(ticket).item] += 1 }
   for ball in pair.model.balls() { expect wins[ball.number] == ball.weight }
+}
+
+test "a long line agrees with a plain list, while its items are reweighted and removed" {
+  var pair = Pair {}, rng = random.new(each(1, 2))
+  for step in 1..=1500 {
+    // Some weights are large enough to make their blocks heavy.
+    weight = Amount.exactly(if rng.below(100) == 0 { 1 << 40 } else { rng.below(6) })
+    pick = u16(rng.below(1 << 16))
+    ticket = Amount.exactly(rng.below(pair.real.total() + 1))
+    pair.take_step(match rng.below(14) {
+      0..=4 => :add(weight)
+      5 => :set_weight(pick, weight)
+      6 => :remove(pick)
+      7 => :draw_and_remove(ticket)
+      8 => :draw_and_set_aside(ticket)
+      9 => :put_back(pick)
+      10 => :put_back_first
+      else => :set_aside(pick)
+    })
+
+    if step % 100 == 0 { pair.expect_same() }
+  }
+
+  expect pair.real.size() > 256 and pair.real.aside_count() > 64
+  pair.take_step(:put_all_back)
+  pair.expect_same()
 }
