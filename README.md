@@ -22,6 +22,35 @@ fn main() {
 }
 ```
 
+An item can also be set aside for a while. This player never repeats any of its last twenty songs:
+
+```stet
+import local/urn { Urn }
+
+fn main() {
+  var songs = Urn<Text>.new()
+  for number in 1..=50 { _ = songs.add("Song {number}", 1 + number % 5) }
+
+  for _ in 0..100 {
+    songs.draw_and_set_aside(Random.below(songs.total()), song => Console.print(song.item))
+    if songs.aside_count() > 20 { _ = songs.put_back_first() }
+  }
+
+  // They're all back for the next shuffle.
+  songs.put_all_back()
+
+  // Five distinct songs, from an urn that you keep.
+  five = List.filled_by(5, _ => {
+    songs.draw_and_set_aside(Random.below(songs.total()), song => copy song.item)
+  })
+
+  songs.put_all_back()
+  Console.print("Try {five.join(", ")}")
+}
+```
+
+It needs more than twenty songs that have weight. With fewer, a draw is refused once they're all aside.
+
 demo/main.stet has a biased shuffle and a chemical simulation. To run it: `stet build demo/main.stet -o tmp/demo && tmp/demo`.
 
 ## Calls

@@ -18,12 +18,20 @@ fn measure(size: Int) {
     numbers.set_weight(handles[rng.below(size)], rng.between(1, 1000))
   })
 
+  // A player that doesn't repeat its last twenty items.
+  play = nanoseconds_each(calls, _ => {
+    checksum += numbers.draw_and_set_aside(rng.below(numbers.total()), drawn => copy drawn.item)
+    if numbers.aside_count() > 20 { _ = numbers.put_back_first() }
+  })
+
+  numbers.put_all_back()
   drain = nanoseconds_each(size, _ => {
     checksum += numbers.draw_and_remove(rng.below(numbers.total())).item
   })
 
   Console.print("{size.with_commas()} items (checksum {checksum})")
   Console.print("  add {add}, draw {draw}, set_weight {reweight}, draw_and_remove {drain} ns")
+  Console.print("  draw_and_set_aside with put_back_first {play} ns")
 }
 
 fn main() {

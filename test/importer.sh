@@ -11,10 +11,14 @@ stet new "$scratch/app" tool empty
 cd "$scratch/app"
 stet add "$package" local/urn
 
-# The README's example is the program's main.
-sed -n '/^```stet$/,/^```$/p' "$package/README.md" | grep -v '^```' > src/main.stet
-stet release
-out/main
+# Each of the README's examples has a turn as the program's main.
+examples=$(grep -c '^```stet$' "$package/README.md")
+for wanted in $(seq "$examples"); do
+  awk -v wanted="$wanted" '/^```/ { inside = /stet/ && ++seen == wanted; next } inside' \
+    "$package/README.md" > src/main.stet
+  stet release
+  out/main
+done
 
 # These come too, with only the name that they import changed.
 for folder in tests test demo bench; do
@@ -27,6 +31,8 @@ done
 
 stet test
 stet run
+stet build test/samples.stet -o samples
+./samples
 
 # A user can't make up a handle, or alter one.
 check_line() {

@@ -28,6 +28,13 @@ fn play(edit songs: Urn<Song>, ticket: Int) -> Int {
   songs.draw_and_remove(ticket).weight
 }
 
+fn rest(edit songs: Urn<Song>, ticket: Int) -> Int {
+  claim succeeds == (0 <= ticket < (old songs).total())
+  claim if succeeds { result > 0 and songs.total() == (old songs).total() - result }
+
+  songs.draw_and_set_aside(ticket, drawn => drawn.weight)
+}
+
 fn main() {
   var songs = Urn<Song>.new()
   for arg in Env.args() {
@@ -40,6 +47,17 @@ fn main() {
     Console.print("drew {songs.draw(number / 2).item.title} of {songs.size()}")
   }
 
+  for handle in songs.entries().map(entry => entry.handle) {
+    songs.set_aside(handle)
+    Console.print("{songs.is_aside(handle)} {songs.aside_count()} {songs.aside_total()}")
+    songs.put_back(handle)
+  }
+
+  while songs.total() > 0 { Console.print("rested {rest(edit songs, songs.total() - 1)}") }
+  _ = songs.put_back_first()
+  for entry in songs.aside_entries() { Console.print("{entry.item.title} waits") }
+  songs.put_all_back()
+
   for entry in songs.entries() { Console.print("{entry.item.title} weighs {entry.weight}") }
   while songs.total() > 0 { Console.print("played {play(edit songs, songs.total() - 1)}") }
 }
@@ -51,6 +69,11 @@ true true
 drew song 3 of 1
 true true
 drew song 100000000 of 2
+true 1 3
+true 1 100000000
+rested 100000000
+rested 3
+song 3 waits
 song 3 weighs 3
 song 100000000 weighs 100000000
 played 100000000

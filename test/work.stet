@@ -27,3 +27,39 @@ pub fn make_calls(call: Call, size: Int) {
     }
   }
 }
+
+pub type LineCall =
+  | nothing
+  | set_aside
+  | draw_and_set_aside
+  | put_back
+  | put_back_first
+  | ask
+  | set_weight
+  | remove
+
+// Makes 64 calls, spread over a line that has half of the urn's items.
+pub fn make_line_calls(call: LineCall, size: Int) {
+  var numbers = Urn<Int>.new()
+  handles = List.filled_by(size, n => numbers.add(n, 1))
+  for n in 0..size by 2 { numbers.set_aside(handles[n]) }
+
+  // One more doubles the line's map. That's only cheap on average, so it counts with the setup.
+  numbers.set_aside(handles[1])
+
+  for part in 0..64 {
+    ticket = numbers.total() / 65 * (part + 1)
+    waiting = size / 130 * (part + 1) * 2
+    handle = handles[waiting]
+    match call {
+      :nothing => {}
+      :set_aside => numbers.set_aside(handles[waiting + part % 2])
+      :draw_and_set_aside => numbers.draw_and_set_aside(ticket, _ => {})
+      :put_back => numbers.put_back(handle)
+      :put_back_first => _ = numbers.put_back_first()
+      :ask => _ = (numbers.is_aside(handle), numbers.aside_count(), numbers.aside_total())
+      :set_weight => numbers.set_weight(handle, part)
+      :remove => _ = numbers.remove(handle)
+    }
+  }
+}
