@@ -1,0 +1,48 @@
+// Lemmas about the line's links.
+part of line
+
+proof fn one_joins(was: Map<Size, Link>, now: Map<Size, Link>, order: [Size], slot: Size) {
+  require is_linked(was, order), not was.has(slot)
+  require now.get(slot) is some(link) and link.ahead == order.last() and link.behind is none
+  require every other: Size { other == slot or now.has(other) == was.has(other) }
+  require every other: Size {
+    if was.get(other) is some(before) and now.get(other) is some(link) {
+      link.ahead == before.ahead
+        and link.behind == if order.last() == other { some(slot) } else { before.behind }
+    }
+  }
+
+  claim is_linked(now, order + [slot])
+}
+
+proof fn one_leaves(was: Map<Size, Link>, now: Map<Size, Link>, order: [Size], slot: Size) {
+  require is_linked(was, order), was.has(slot)
+  require every other: Size { now.has(other) == (was.has(other) and other != slot) }
+  require every other: Size {
+    if was.get(other) is some(before) and now.get(other) is some(link) {
+      link.ahead == (if was[slot].behind == other { was[slot].ahead } else { before.ahead })
+        and link.behind == if was[slot].ahead == other { was[slot].behind } else { before.behind }
+    }
+  }
+
+  claim is_linked(now, less(order, slot))
+
+  spec at = order.find(slot) else 0
+  spec rest = order.without(at)
+  others_stay(order, at)
+  prove every i in 0..rest.size { is_link_at(now, rest, i) } by {
+    spec j = if i < at { i } else { i + 1 }
+    prove is_link_at(was, order, j) and is_link_at(was, order, at)
+    prove (was[slot].behind == order[j]) == (j == at + 1)
+    prove (was[slot].ahead == order[j]) == (j == at - 1)
+    cases i < at
+  }
+}
+
+proof fn others_stay(order: [Size], at: Int) {
+  require has_no_repeats(order), 0 <= at < order.size
+  claim has_no_repeats(order.without(at))
+  claim every slot: Size {
+    order.without(at).has(slot) == (order.has(slot) and slot != order[at])
+  }
+}
