@@ -43,7 +43,8 @@ pub inline fn Line.has(self, slot: Size) -> Bool { @weight(slot) is not none }
 
 // From first to last.
 pub fn Line.slots(self) -> List<Size> {
-  claim result == @order
+  claim result == @order and has_no_repeats(result)
+  claim result.sum(slot => @weight(slot) else 0) == @total by { weights_add_up(self) }
   claim never panics
   claim terminates
 

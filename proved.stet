@@ -5,6 +5,9 @@
 // which can't prove the guards that rest on our claims.
 must only panic explicitly
 
+import ./blocks { block_visits }
+import ./fenwick { log8 }
+import ./rows { row_visits }
 import ./urn { Handle, Urn }
 
 // Across all the tickets, an item that's aside is never drawn, and any other is drawn exactly as
@@ -48,6 +51,11 @@ pub type Change<T: Owned> =
   | overwrite(Handle<T>, T)
   | remove(Handle<T>)
   | draw_and_remove(Int)
+  | draw_and_set_aside(Int)
+  | set_aside(Handle<T>)
+  | put_back(Handle<T>)
+  | put_back_first
+  | put_all_back
 
 // Once an item is drawn without replacement, its handle finds nothing, whatever happens next.
 pub fn draw_then_change<T: Owned>(
@@ -143,9 +151,33 @@ pub fn overwrite<T: Owned>(edit items: Urn<T>, handle: Handle<T>, take item: T) 
   claim items.weight(handle) == (old items).weight(handle)
     and items.slot(handle) == (old items).slot(handle)
     and items.freed_slots() == (old items).freed_slots()
+    and items.waiting_slots() == (old items).waiting_slots()
     and items.differs_only_at(handle, old items)
 
   if edit items.get(handle) is some(held) { held = item }
+}
+
+// Drawing and setting aside has an ordinary draw's answer and refusals. These claims are here
+// because they depend on the function that it's given.
+pub fn draw_and_set_aside<T: Owned>(edit items: Urn<T>, ticket: Int) -> (Handle<T>, Int)
+    fails urn.Refusal {
+  claim never panics
+  claim terminates
+  claim if (old items).total() == 0 {
+    fails :no_weight_left
+  } else if ticket < 0 or ticket >= (old items).total() {
+    fails :ticket_out_of_range
+  } else {
+    succeeds
+  }
+
+  claim if succeeds {
+    result.0 == (old items).draw(ticket).handle and result.1 == (old items).draw(ticket).weight
+  }
+
+  claim row_visits() <= 2 * log8((old items).slot_count()) and block_visits() <= 11
+
+  items.draw_and_set_aside(ticket, drawn => (drawn.handle, drawn.weight))
 }
 
 fn apply<T: Owned>(edit items: Urn<T>, take change: Change<T>) {
@@ -155,6 +187,11 @@ fn apply<T: Owned>(edit items: Urn<T>, take change: Change<T>) {
     :overwrite(handle, item) => overwrite(edit items, handle, item)
     :remove(handle) => _ = items.remove(handle)
     :draw_and_remove(ticket) => _ = items.draw_and_remove(ticket)
+    :draw_and_set_aside(ticket) => _ = draw_and_set_aside(edit items, ticket)
+    :set_aside(handle) => items.set_aside(handle)
+    :put_back(handle) => items.put_back(handle)
+    :put_back_first => _ = items.put_back_first()
+    :put_all_back => items.put_all_back()
   }
 }
 
@@ -173,7 +210,7 @@ pub fn use_each_type() {
 fn use_every_rule<T: Owned>(item: fn() -> T) {
   var items = Urn<T>.new()
   (handle, _) = add_twice(edit items, (item(), 1), [], (item(), 1))
-  _ = items.has(handle)
+  _ = (items.has(handle), items.is_aside(handle), items.aside_count(), items.aside_entries().size)
   _ = tickets_won(items, handle)
   _ = walk(items, 0)
   _ = is_overtaken(edit items, (0, 1), [], (0, 1))

@@ -8,7 +8,7 @@ pub module
 import ./blocks { block_size, block_visits, sum_before }
 import ./fenwick { log8 }
 import ./ids { Ids }
-import ./line { Line }
+import ./line { Line, less }
 import ./rows { row_visits }
 
 // Refers to an item in an urn, and finds nothing once that item is removed. Nothing ties it to one
@@ -143,13 +143,28 @@ pub inline fn Urn.weight(self, handle: Handle<T>) -> Int? {
 
 // An item that has left the urn isn't aside.
 pub fn Urn.is_aside(self, handle: Handle<T>) -> Bool {
+  claim never panics
+  claim terminates
+  claim result == (@slot(handle) is some(slot) and @waiting_slots().has(slot))
+
   @slot_of(handle) is some(slot) and @line.has(slot)
 }
 
-pub fn Urn.aside_count(self) -> Int { @line.size() }
+pub fn Urn.aside_count(self) -> Int {
+  claim never panics
+  claim terminates
+  claim result == @waiting_slots().size
+
+  @line.size()
+}
 
 // What the items that are aside weigh together.
-pub fn Urn.aside_total(self) -> Int { @line.total }
+pub fn Urn.aside_total(self) -> Int {
+  claim never panics
+  claim terminates
+
+  @line.total
+}
 
 // Puts an item in the urn, and returns its handle. It takes the slot that was freed last, or else
 // a new one at the end.
@@ -168,6 +183,7 @@ pub inline fn Urn.add(edit self, take item: T, weight: Int) -> Handle<T> fails R
   claim if succeeds {
     identical(@get(result), some(old item))
       and @weight(result) == weight
+      and not @is_aside(result)
       and @total() == (old self).total() + weight
       and @size() == (old self).size() + 1
   }
@@ -177,6 +193,8 @@ pub inline fn Urn.add(edit self, take item: T, weight: Int) -> Handle<T> fails R
   }
 
   claim if succeeds { @differs_only_at(result, old self) }
+  claim @waiting_slots() == (old self).waiting_slots()
+    and @aside_total() == (old self).aside_total()
 
   spec freed = (old self).freed_slots()
   claim if succeeds {
@@ -251,6 +269,7 @@ pub inline fn Urn.set_weight(edit self, handle: Handle<T>, weight: Int) fails Re
 
   claim @size() == (old self).size() and @differs_only_at(handle, old self)
   claim @slot(handle) == (old self).slot(handle) and @freed_slots() == (old self).freed_slots()
+  claim @waiting_slots() == (old self).waiting_slots()
   claim row_visits() <= log8((old self).slot_count()) and block_visits() <= 3
 
   slot = @slot_of(handle) else fail :no_such_item
@@ -275,7 +294,10 @@ pub inline fn Urn.draw(self, ticket: Int) -> Entry<T> fails Refusal {
     succeeds
   }
 
-  claim if succeeds { @holds(result) and result.weight > 0 }
+  claim if succeeds {
+    @holds(result) and result.weight > 0 and not @is_aside(result.handle)
+  }
+
   claim if succeeds {
     every handle: Handle<T> { (handle == result.handle) == @owns_ticket(handle, ticket) }
   }
@@ -318,38 +340,94 @@ pub fn Urn.draw_and_set_aside<T: Owned, R: Owned, E>(
   ticket: Int,
   use: fn(Entry<T>) -> R fails E,
 ) -> R fails Refusal | E {
-  check_ticket(ticket, @total())
-  slot = @find(ticket)
-  used = use(@entry_at(slot) else panic("a slot that has weight holds an item"))
-  @join_line(slot)
+  claim if fails { identical(self, old self) }
+  claim if succeeds {
+    0 <= ticket < (old self).total() and @has_set_aside((old self).draw(ticket).handle, old self)
+  }
+
+  drawn = @draw(ticket)
+  (handle, used) = (drawn.handle, use(drawn))
+  @set_aside(handle)
   used
 }
 
 // Leaves an item in the urn with no tickets. It goes to the end of the line, even if it was already
 // waiting.
 pub fn Urn.set_aside(edit self, handle: Handle<T>) fails Refusal {
+  claim never panics
+  claim terminates
+  claim if (old self).has(handle) { succeeds } else { fails :no_such_item }
+  claim if succeeds { @has_set_aside(handle, old self) } else { identical(self, old self) }
+  claim row_visits() <= log8((old self).slot_count()) and block_visits() <= 3
+
   @join_line(@slot_of(handle) else fail :no_such_item)
 }
 
 // Gives an item its tickets again, wherever it is in line. If it isn't aside, nothing changes.
 pub fn Urn.put_back(edit self, handle: Handle<T>) fails Refusal {
+  claim never panics
+  claim terminates
+  claim if (old self).has(handle) { succeeds } else { fails :no_such_item }
+  claim if (old self).is_aside(handle) {
+    @has_put_back(handle, old self)
+  } else {
+    identical(self, old self)
+  }
+
+  claim row_visits() <= log8((old self).slot_count()) and block_visits() <= 3
+
   slot = @slot_of(handle) else fail :no_such_item
   if @line.has(slot) { @leave_line(slot) }
 }
 
 // Puts back the item that's first in line and returns its handle, or none if nothing waits.
 pub fn Urn.put_back_first(edit self) -> Handle<T>? {
+  claim never panics
+  claim terminates
+  claim (result is none) == ((old self).aside_count() == 0)
+  claim if result is some(handle) {
+    @slot(handle) == (old self).waiting_slots().first() and @has_put_back(handle, old self)
+  } else {
+    identical(self, old self)
+  }
+
+  claim row_visits() <= log8((old self).slot_count()) and block_visits() <= 3
+
   slot = try @line.first
   @leave_line(slot)
   @handle_at(slot)
 }
 
 pub fn Urn.put_all_back(edit self) {
-  while @line.first is some(slot) { @leave_line(slot) }
+  claim never panics
+  claim terminates
+  claim @aside_count() == 0 and @aside_total() == 0 and @differs_only_in_line(old self)
+
+  while @line.first is some(slot) {
+    invariant @differs_only_in_line(old self)
+    decreases @aside_count()
+
+    @leave_line(slot)
+  }
 }
 
 // Lists the items that are aside, from the first in line to the last.
 pub fn Urn.aside_entries(self) -> List<Entry<T>> {
+  claim never panics
+  claim terminates
+  claim result.size == @aside_count() and result.sum(entry => entry.weight) == @aside_total()
+  claim every handle: Handle<T> {
+    @is_aside(handle) == any entry in result { entry.handle == handle }
+  }
+
+  claim every j in 0..result.size {
+    every i in 0..j { result[i].handle != result[j].handle }
+  }
+
+  claim every at, entry in result {
+    @holds(entry) and @slot(entry.handle) == @waiting_slots()[at]
+  }
+
   @line.slots().map(slot => @aside_entry_at(slot))
 }
 
@@ -370,10 +448,15 @@ pub fn Urn.entries(self) -> List<Entry<T>> {
 
   var entries = List<Entry<T>>()
   for slot in 0..@slots.size {
-    invariant entries.size == slot - @slots[..slot].count(each => each.contents is :vacant(_))
+    invariant entries.size
+      == slot
+        - @slots[..slot].count(each => each.contents is :vacant(_))
+        - @waiting_slots().count(at => at < slot)
     invariant entries.sum(entry => entry.weight) == sum_before(@tree.weights(), slot)
     invariant every at in 0..slot {
-      @slots[at].contents is :vacant(_) or any entry in entries { entry.handle == @handle_at(at) }
+      @slots[at].contents is :vacant(_)
+        or @line.has(at)
+        or any entry in entries { entry.handle == @handle_at(at) }
     }
 
     invariant every at, entry in entries {
@@ -388,6 +471,8 @@ pub fn Urn.entries(self) -> List<Entry<T>> {
     if not @line.has(slot) and @entry_at(slot) is some(entry) { entries.push(entry) }
   }
 
+  prove every at in @waiting_slots() { @line.has(at) and at < @slots.size }
+  prove @waiting_slots().count(at => at < @slots.size) == @aside_count()
   entries
 }
 
@@ -431,6 +516,9 @@ inline fn Urn.entry_at(self, slot: Size) -> Entry<T>? {
 }
 
 fn Urn.aside_entry_at(self, slot: Size) -> Entry<T> {
+  proved require @line.has(slot)
+  claim @holds(result) and @slot(result.handle) == slot
+
   weight = @line.weight(slot) else panic("the slot is in line")
   :held(item) = @slots[slot].contents else panic("a slot that's in line holds an item")
   Entry { handle: @handle_at(slot), item, weight }
@@ -453,13 +541,20 @@ inline fn Urn.take_out(edit self, slot: Size) -> Removed<T> {
 
 fn Urn.join_line(edit self, slot: Size) {
   require slot < @slots.size
+  proved require @slots[slot].is_held()
+  claim @has_set_aside(@handle_at(slot), old self)
 
   weight = if @line.has(slot) { @line.remove(slot) } else { @tree.weight(slot) }
   @tree.set(slot, 0)
   @line.push(slot, weight)
 }
 
-fn Urn.leave_line(edit self, slot: Size) { @tree.set(slot, @line.remove(slot)) }
+fn Urn.leave_line(edit self, slot: Size) {
+  proved require @line.has(slot)
+  claim @has_put_back(@handle_at(slot), old self)
+
+  @tree.set(slot, @line.remove(slot))
+}
 
 fn check_ticket(ticket: Int, total: Int) fails Refusal {
   if not 0 <= ticket < total {
@@ -486,6 +581,9 @@ pub spec fn Urn.slot(self, handle: Handle<T>) -> Size? { @slot_of(handle) }
 
 // The vacant slots, in the order that they were freed.
 pub spec fn Urn.freed_slots(self) -> [Size] { @chain }
+
+// The slots of the items that are aside, from the first in line to the last.
+pub spec fn Urn.waiting_slots(self) -> [Size] { @line.order }
 
 // `add` only makes a slot when none is vacant, so this is the most items that it has held at once.
 pub spec fn Urn.slot_count(self) -> Size {
@@ -518,13 +616,14 @@ pub spec fn Urn.is_spent(self, handle: Handle<T>) -> Bool {
       and @slots[slot].contents is :vacant(_))
 }
 
-// Every other handle finds the item and the weight that it did before, in the same slot, and none
-// that was spent has come back into use.
+// Every other handle finds the item and the weight that it did before, in the same slot, and is
+// aside only if it was. None that was spent has come back into use.
 pub spec fn Urn.differs_only_at(self, changed: Handle<T>, before: Urn<T>) -> Bool {
   every handle: Handle<T> {
     (handle == changed
         or (identical(@get(handle), before.get(handle))
           and @weight(handle) == before.weight(handle)
+          and @is_aside(handle) == before.is_aside(handle)
           and @slot(handle) == before.slot(handle)))
       and (@is_spent(handle) or not before.is_spent(handle))
   }
@@ -550,4 +649,40 @@ pub spec fn Urn.is_without(self, removed: Removed<T>, before: Urn<T>) -> Bool {
     and @differs_only_at(removed.handle, before)
     and before.slot(removed.handle) is some(freed)
     and @freed_slots() == before.freed_slots() + [freed]
+    and @waiting_slots() == less(before.waiting_slots(), freed)
+}
+
+// Every handle finds the item and the weight that it did before, in the same slot, and the two
+// totals add up to what they did.
+pub spec fn Urn.differs_only_in_line(self, before: Urn<T>) -> Bool {
+  @size() == before.size()
+    and @freed_slots() == before.freed_slots()
+    and @total() + @aside_total() == before.total() + before.aside_total()
+    and every handle: Handle<T> {
+      identical(@get(handle), before.get(handle))
+        and @weight(handle) == before.weight(handle)
+        and @slot(handle) == before.slot(handle)
+        and @is_spent(handle) == before.is_spent(handle)
+    }
+}
+
+// This urn is `before`, with that item at the end of the line and its tickets gone.
+pub spec fn Urn.has_set_aside(self, handle: Handle<T>, before: Urn<T>) -> Bool {
+  @slot(handle) is some(slot)
+    and @waiting_slots() == less(before.waiting_slots(), slot) + [slot]
+    and @is_aside(handle)
+    and @weight(handle) is some(weight)
+    and @total() == before.total() - (if before.is_aside(handle) { 0 } else { weight })
+    and @differs_only_in_line(before)
+    and @differs_only_at(handle, before)
+}
+
+// This urn is `before`, with that item out of the line and its tickets back.
+pub spec fn Urn.has_put_back(self, handle: Handle<T>, before: Urn<T>) -> Bool {
+  @slot(handle) is some(slot)
+    and @waiting_slots() == less(before.waiting_slots(), slot)
+    and not @is_aside(handle)
+    and @weight(handle) == @total() - before.total()
+    and @differs_only_in_line(before)
+    and @differs_only_at(handle, before)
 }

@@ -46,3 +46,25 @@ proof fn others_stay(order: [Size], at: Int) {
     order.without(at).has(slot) == (order.has(slot) and slot != order[at])
   }
 }
+
+proof fn weights_add_up(line: Line) {
+  claim line.order.sum(slot => line.weight(slot) else 0) == line.total
+
+  spec keys = line.links.keys()
+  each_is_once(line.order)
+  each_is_once(keys)
+  prove every slot: Size { line.order.has(slot) == keys.has(slot) }
+  prove is_permutation(line.order, keys)
+  permutation_sum(line.order, keys, slot => line.weight(slot) else 0)
+  spec weights = line.links.values().map(link => Int(link.weight))
+  prove every at in 0..keys.size { line.weight(keys[at]) == weights[at] }
+  prove keys.map(slot => Int(line.weight(slot) else 0)) == weights
+  prove keys.sum(slot => line.weight(slot) else 0) == weights.sum()
+}
+
+proof fn each_is_once(order: [Size]) {
+  require has_no_repeats(order)
+  claim every slot: Size { order.count_of(slot) == Int(order.has(slot)) }
+
+  if not order.is_empty() { each_is_once(order[..order.size - 1]) }
+}
