@@ -132,6 +132,74 @@ pub fn is_overtaken<T: Owned>(
   items.draw(later.0).handle == second and items.draw(later.1).handle == first
 }
 
+// An item that's set aside is never drawn until something is put back, however it's reweighted.
+pub fn comes_back_early<T: Owned>(
+  edit items: Urn<T>,
+  handle: Handle<T>,
+  take changes: List<Change<T>>,
+  ticket: Int,
+) -> Bool {
+  claim if succeeds { not result }
+
+  items.set_aside(handle)
+  for change in take changes {
+    invariant items.is_aside(handle) or items.is_spent(handle)
+
+    if change is :put_back(other) and other == handle { continue }
+    if change is :put_back_first | :put_all_back { continue }
+    apply(edit items, change) catch _ {}
+  }
+
+  items.draw(ticket).handle == handle
+}
+
+// Once all are back, every ticket draws what it does in a twin that has added, reweighted and
+// removed the same items, and set none aside. The twin needs its own copy of each item.
+pub fn with_a_twin<T: Owned + Copy>(changes: [Change<T>], ticket: Int) -> (Urn<T>, Urn<T>) {
+  claim result.0.total() == result.1.total()
+  claim if result.0.draw(ticket) returns drawn and result.1.draw(ticket) returns expected {
+    drawn.handle == expected.handle and result.1.holds(drawn)
+  }
+
+  var items = Urn<T>.new(), twin = copy items
+  for change in changes {
+    invariant items.differs_only_in_line(twin) and twin.aside_count() == 0
+
+    apply_to_both(edit items, edit twin, change)
+  }
+
+  items.put_all_back()
+  proof urn.tickets_match(items, twin)
+  (items, twin)
+}
+
+fn apply_to_both<T: Owned + Copy>(edit items: Urn<T>, edit twin: Urn<T>, change: Change<T>) {
+  proved require items.differs_only_in_line(twin) and twin.aside_count() == 0
+  claim items.differs_only_in_line(twin) and twin.aside_count() == 0
+
+  match change {
+    :add(item, weight) => {
+      _ = items.add(item, weight) catch _ {}
+      _ = twin.add(item, weight) catch _ {}
+    }
+    :set_weight(handle, weight) => {
+      items.set_weight(handle, weight) catch _ {}
+      twin.set_weight(handle, weight) catch _ {}
+    }
+    :overwrite(handle, item) => {
+      overwrite(edit items, handle, item)
+      overwrite(edit twin, handle, item)
+    }
+    :remove(handle) => _ = (items.remove(handle), twin.remove(handle))
+    :draw_and_remove(ticket) => _ = twin.remove(items.draw_and_remove(ticket).handle) catch _ {}
+    :draw_and_set_aside(ticket) => items.draw_and_set_aside(ticket, _ => {}) catch _ {}
+    :set_aside(handle) => items.set_aside(handle) catch _ {}
+    :put_back(handle) => items.put_back(handle) catch _ {}
+    :put_back_first => _ = items.put_back_first()
+    :put_all_back => items.put_all_back()
+  }
+}
+
 // With no slot vacant, a new item goes after all the others.
 pub fn add_at_the_end<T: Owned>(edit items: Urn<T>, take item: T, weight: Int) -> Handle<T> {
   claim if succeeds and (old items).freed_slots().is_empty() {
@@ -204,6 +272,7 @@ pub fn use_each_type() {
   use_every_rule<Int>(() => 0)
   use_every_rule<Text>(() => "")
   use_every_rule<Awkward>(() => Awkward { number: 0.0, tags: Set() })
+  _ = (with_a_twin<Int>([], 0), with_a_twin<Text>([], 0))
 }
 
 // Each rule is proved for all arguments, so it doesn't matter which ones it's given here.

@@ -11,6 +11,8 @@ import ./ids { Ids }
 import ./line { Line, less }
 import ./rows { row_visits }
 
+part proofs/urn
+
 // Refers to an item in an urn, and finds nothing once that item is removed. Nothing ties it to one
 // urn, so use it only with the urn that it came from, or with a copy that was made later.
 pub type Handle<T> { id: Int }
@@ -652,10 +654,11 @@ pub spec fn Urn.is_without(self, removed: Removed<T>, before: Urn<T>) -> Bool {
     and @waiting_slots() == less(before.waiting_slots(), freed)
 }
 
-// Every handle finds the item and the weight that it did before, in the same slot, and the two
-// totals add up to what they did.
+// Every handle finds the item and the weight that it did before, in the same slot. The two totals
+// add up to what they did, and the next `add` will give the same slot and handle.
 pub spec fn Urn.differs_only_in_line(self, before: Urn<T>) -> Bool {
   @size() == before.size()
+    and identical(@ids, before.ids)
     and @freed_slots() == before.freed_slots()
     and @total() + @aside_total() == before.total() + before.aside_total()
     and every handle: Handle<T> {
