@@ -28,15 +28,7 @@ proof fn one_leaves(was: Map<Size, Link>, now: Map<Size, Link>, order: [Size], s
   claim is_linked(now, less(order, slot))
 
   spec at = order.find(slot) else 0
-  spec rest = order.without(at)
   others_stay(order, at)
-  prove every i in 0..rest.size { is_link_at(now, rest, i) } by {
-    spec j = if i < at { i } else { i + 1 }
-    prove is_link_at(was, order, j) and is_link_at(was, order, at)
-    prove (was[slot].behind == order[j]) == (j == at + 1)
-    prove (was[slot].ahead == order[j]) == (j == at - 1)
-    cases i < at
-  }
 }
 
 proof fn others_stay(order: [Size], at: Int) {

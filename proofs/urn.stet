@@ -8,6 +8,8 @@ internal proof fn tickets_match<T: Owned>(one: Urn<T>, other: Urn<T>) {
   claim every handle: Handle<T> { one.first_ticket(handle) == other.first_ticket(handle) }
 
   prove one.slots.size == other.slots.size
+
+  // In both trees, a slot weighs what its handle finds, or zero if that finds nothing.
   prove every at in 0..one.slots.size { one.tree.weights()[at] == other.tree.weights()[at] } by {
     spec handle = one.handle_at(at)
     prove one.slot(handle) == other.slot(handle) and one.weight(handle) == other.weight(handle)
