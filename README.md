@@ -63,8 +63,20 @@ demo/main.stet has a biased shuffle and a chemical simulation. To run it: `stet 
 | `draw_and_remove(ticket)` | Selects the same item, and takes it out with all of its weight. |
 | `remove(handle)` | Takes an item out, or returns none if it isn't there. |
 | `get(handle)`, `weight(handle)`, `has(handle)` | Look an item up. You can edit what `get` returns. |
-| `total()`, `size()` | The sum of the weights, and the number of items. |
-| `entries()` | Lists each item with its handle and weight, in the order that tickets are dealt. |
+| `total()` | The number of tickets, which is the sum of the weights of the items that aren't aside. |
+| `size()` | The number of items, aside or not. |
+| `entries()` | Lists each item that isn't aside, with its handle and weight, in the order that tickets are dealt. |
+| `set_aside(handle)` | Takes away an item's tickets, and puts it at the end of the line, even if it was already waiting. |
+| `draw_and_set_aside(ticket, use)` | Draws, passes the answer to your function `use`, and sets the item aside. Returns what `use` does. |
+| `put_back(handle)` | Gives an item its tickets again, from anywhere in the line. If it isn't aside, nothing changes. |
+| `put_back_first()` | Puts back the first in line and returns its handle, or none if nothing waits. |
+| `put_all_back()` | Puts back every item that's aside. |
+| `is_aside(handle)`, `aside_count()`, `aside_total()` | Whether an item is aside (no, if it's gone), how many are, and what they weigh together. |
+| `aside_entries()` | Lists the line, first to last, with handles, items and weights. |
+
+**Items that are aside** stay in the urn, with their handles, slots and weights. You can look them up, edit them, remove them and reweight them. One that's reweighted keeps its place in line, and comes back with the new weight. A copy of an urn starts with the same line, and then goes its own way.
+
+In Stet, a call that changes the urn can't return a borrowed item, which is why `draw_and_set_aside` takes a function. Return what you want to keep, as in `drawn => drawn.handle` or `drawn => copy drawn.item`. If your function fails, so does the call, and the item isn't set aside.
 
 **Tickets.** Each draw takes a uniform random integer from 0 to `total() - 1`. `Random.below(total)` gives one without bias, and so does `rng.below(total)` from `import random`, for a seeded run. Don't use `bits % total`, which favours the first items.
 
@@ -74,15 +86,15 @@ Two handles from one urn are equal exactly when they came from the same `add`, e
 
 **Order.** Tickets are dealt slot by slot. A new item takes the slot that was freed last, or else a new one at the end, so the same calls and tickets always give the same draws. The urn keeps as many slots as the most items that it has held at once.
 
-**Refusals.** A refused call fails with a `Refusal`, and leaves the urn as it was. If several of these apply, it gives the first. A refused `add` drops its item, so if that can't be copied, check the weight first.
+**Refusals.** A refused call fails with a `Refusal`, and leaves the urn and its line as they were. If several of these apply, it gives the first. A refused `add` drops its item, so if that can't be copied, check the weight against `total() + aside_total()` first.
 
 | Refusal | When |
 |-|-|
 | `:no_weight_left` | A draw when the total is zero |
 | `:ticket_out_of_range` | A ticket that's negative, or isn't below the total |
-| `:no_such_item` | `set_weight` for an item that isn't in the urn |
+| `:no_such_item` | `set_weight`, `set_aside` or `put_back` for an item that isn't in the urn |
 | `:negative_weight` | A weight below zero |
-| `:total_overflow` | A change that would take the total past 2^63 - 1 |
+| `:total_overflow` | A change that would take all the weights together, aside or not, past 2^63 - 1 |
 
 **Panics.** `stet add` says that the package has guards that could panic. The claims below rule those out, but a program that says `must not panic` is refused all the same. `must only panic explicitly` works. A `claim never panics` of your own makes your release prove the urn's code again, which is a long search.
 
@@ -96,33 +108,40 @@ Nanoseconds a call on one machine, with random tickets and handles, from bench/m
 | 1,000,000 | 80 | 50 | 150 |
 | 10,000,000 | 200 | 155 | 360 |
 
+A `draw_and_set_aside` and a `put_back_first`, as in the player above, together take two to four times as long as a `draw`. `put_all_back` and `aside_entries` only visit the items that wait, so a sample of five from a million takes about a microsecond once its part of the urn is in the cache. The line is a linked list in a hash map, which takes 40 to 80 bytes for each item in the longest line that the urn has had. An urn that never sets anything aside allocates nothing for it.
+
 Filling a large urn takes about 20 ns an item. bench/load.stet times whole simulations and shuffles, and bench/corners.stet times tiny urns, huge weights, large items and reused slots.
 
 The Fenwick tree is over blocks of 32 weights, and is stored in rows of one cache line. A weight takes about 4.5 bytes with its share of the tree, and a handle takes 8. Once a block is given a weight of 2^26 or more, each of its weights takes 8 bytes more. Reusing a slot adds 8 bytes for it and for each slot before it, the first time. That one `add` takes time in proportion, up to about 50 ms with ten million slots, so an `add` is only logarithmic on average.
 
 ## What's proved
-- Across all tickets, each item is drawn exactly as many times as it weighs, so one that weighs zero never is.
-- Every draw agrees with walking through `entries()` and subtracting weights from the ticket. `entries()` lists just the items in the urn, and their weights add up to `total()`.
-- A draw is refused exactly when its ticket is out of range, as every ticket is when no weight is left. A change is refused exactly when its weight is negative, it would overflow the total, or its item isn't there. A refusal changes nothing.
+- Across all tickets, an item that's aside is never drawn, and every other item is drawn exactly as many times as it weighs, so one that weighs zero never is.
+- Every draw agrees with walking through `entries()` and subtracting weights from the ticket. `entries()` lists just the items in the urn that aren't aside, and their weights add up to `total()`.
+- A draw is refused exactly when its ticket is out of range, as every ticket is when no weight is left. A change is refused exactly when its weight is negative, it would take all the weights together past the limit, or its item isn't there. So putting back an item that's in the urn is never refused. A refusal changes nothing, in the urn or in its line.
 - A refused call gives the `Refusal` that the table above says, and the first there if several apply.
 - Adding, reweighting or removing an item, or editing it through `get`, does that, and leaves every other item and its weight as they were.
 - Tickets are dealt in the order of the slots, and `entries()` is in that order too. An item keeps its slot until it's removed, so none ever overtakes another. A new item takes the slot that was freed last, or else goes after all the others.
-- An item that's drawn without replacement leaves with all of its weight, and its handle finds nothing, whatever is added, reweighted or removed later.
-- Two adds to an urn never return equal handles, whatever is added, reweighted or removed between them.
-- With n slots, `draw`, `set_weight` and `remove` make at most log2(n) / 3 visits to the tree's rows, `draw_and_remove` twice that, and `add` twice that plus two. `draw` makes at most 8 visits to blocks of weights, `draw_and_remove` 10, and the other three 3. Rows and blocks keep their numbers private, so a search has to visit them.
+- An item that's drawn and removed leaves with all of its weight, and its handle finds nothing, whatever calls are made later.
+- Two adds to an urn never return equal handles, whatever calls are made between them.
+- `aside_entries()` lists just the items that are aside, once each, and agrees with `aside_count()` and `aside_total()`. Setting an item aside moves it to the end of the line, putting it back or removing it takes it out, and the others keep their order. Adds, new weights and edits leave the line alone. `put_back_first` takes the first, and `put_all_back` leaves none.
+- Setting aside and putting back change no item, weight, handle or slot. `draw_and_set_aside` sets aside the item that `draw` selects, and gives the same handle and weight. No new weight or other change brings an item back early.
+- Once all are back, every ticket draws what it does in a twin urn that has added, reweighted and removed the same items, and set none aside. The twin needs its own items, so this one is only proved for those that can be copied.
+- With n slots, `draw`, `set_weight`, `remove`, `set_aside`, `put_back` and `put_back_first` make at most log2(n) / 3 visits to the tree's rows, `draw_and_remove` and `draw_and_set_aside` twice that, and `add` twice that plus two. `draw` makes at most 8 visits to blocks of weights, `draw_and_remove` 10, `draw_and_set_aside` 11, and the others 3. Rows and blocks keep their numbers private, so a search has to visit them.
 - Every call ends, and none panics, unless an `add` finds that the urn has run out of handles. So no index is out of range, and no sum of weights overflows.
 
 The public claims are in urn.stet, and the rules that span several calls are in proved.stet.
 
 **Where the proofs stop**
 - *Types of item.* `stet prove` checks the claims for urns of Int, of Text, and of a type that can't be copied and needn't equal itself. slow/any_item.sh proves them for any type, as `stet publish` does. That takes a few minutes, so CI doesn't run it. Run it after you change the code or a claim.
-- *Logarithmic time.* The bound counts visits, and not instructions. It doesn't say that a visit takes constant time, or limit the work outside rows and blocks, such as looking up a handle or freeing a slot. Those are only tested. A visit is a call that `row_visits` or `block_visits` lists, so a new way into rows.stet or blocks.stet has to be added there. test/visits.sh checks that no method is left out.
+- *Logarithmic time.* The bound counts visits, and not instructions. It doesn't say that a visit takes constant time, or limit the work outside rows and blocks, such as looking up a handle, freeing a slot or keeping the line. Those are only tested, as is the time that `put_all_back` and `aside_entries` take. A visit is a call that `row_visits` or `block_visits` lists, so a new way into rows.stet or blocks.stet has to be added there. test/visits.sh checks that no method is left out.
+- *Your function.* The claims that `draw_and_set_aside` ends, doesn't panic, keeps to its visits and has `draw`'s answer and refusals are proved for a `use` that just returns the handle and the weight. That `use` gets the right item is only tested.
 - *Size.* The claims suppose that memory doesn't run out. Running out of handles takes more than 2^63 adds, but no claim says so. It's checked at run time.
 
 ## What's only tested
-- test/work.sh counts all the work of `add`, `remove`, `draw`, `set_weight` and `draw_and_remove`, with a thousand slots and with a million, and checks that its average grows no faster than the tree's depth.
-- tests/ has examples, which include handles as keys of maps and sets, and compares the whole urn with a plain list. tests/large.tests does that for some 17,500 items, with four levels, heavy blocks and reused slots in one urn.
+- test/work.sh counts all the work of `add`, `remove`, `draw`, `set_weight` and `draw_and_remove`, of setting one item aside or putting it back, and of the questions about the line, with a thousand slots and with a million, and checks that its average grows no faster than the tree's depth.
+- test/samples.stet takes 100,000 samples of five from a million items in under ten seconds, both before and after all of them have waited in line.
+- tests/ has examples, which include handles as keys of maps and sets and a copy's line, and compares the whole urn and its line with plain lists. tests/large.tests does that for some 17,500 items, with four levels, heavy blocks and reused slots in one urn, but nothing aside.
 - fenwick.tests compares the tree with a textbook one, and test/load.sh checks that an optimized build makes the same draws as that did.
-- test/importer.sh runs the tests in tests/ and the examples in a separate program that imports the package, and checks that such a program can't make up a handle or alter one. It releases this page's example, and test/release.sh releases a program that makes every call and has claims of its own. slow/never_panics.sh adds a `claim never panics` around `draw_and_remove`. That takes over a minute, so CI doesn't run it. Run it after you change the code or a proof.
+- test/importer.sh runs the tests in tests/ and the examples in a separate program that imports the package, and checks that such a program can't make up a handle or alter one. It releases this page's examples, and test/release.sh releases a program that makes every call and has claims of its own. slow/never_panics.sh adds a `claim never panics` around `draw_and_remove`. That takes over a minute, so CI doesn't run it. Run it after you change the code or a proof.
 
 Time and memory are only measured. Nothing can check that your tickets are uniform.
