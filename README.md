@@ -108,7 +108,7 @@ Nanoseconds a call on one machine, with random tickets and handles, from bench/m
 | 1,000,000 | 80 | 50 | 150 |
 | 10,000,000 | 200 | 155 | 360 |
 
-A `draw_and_set_aside` and a `put_back_first`, as in the player above, together take two to four times as long as a `draw`. `put_all_back` and `aside_entries` only visit the items that wait, so a sample of five from a million takes about a microsecond once its part of the urn is in the cache. The line is a linked list in a hash map, which takes 40 to 80 bytes for each item in the longest line that the urn has had. An urn that never sets anything aside allocates nothing for it.
+A `draw_and_set_aside` and a `put_back_first`, as in the player above, together take two to four times as long as a `draw`. `put_all_back` and `aside_entries` only visit the items that wait, so a sample of five from a million takes about a microsecond once its part of the urn is in the cache. The line is a linked list in a hash map, which takes about 60 bytes for each item in the longest line that the urn has had. An urn that never sets anything aside allocates nothing for it.
 
 Filling a large urn takes about 20 ns an item. bench/load.stet times whole simulations and shuffles, and bench/corners.stet times tiny urns, huge weights, large items and reused slots.
 
