@@ -1,11 +1,7 @@
 # Notes
 
 ## Open questions
-- Is it all right that `draw_and_set_aside` passes its answer to a function, where `draw` returns
-  it? A draw's answer borrows the item, and in Stet a call that edits the urn can't return a borrow
-  from it. So I write `title = songs.draw_and_set_aside(ticket, drawn => copy drawn.item)`, which is
-  one call, with an ordinary draw's answer, for every type of item. To return an answer instead, it
-  would have to leave the item out, or only work for items that can be copied.
+None.
 
 ## Rules that must always hold
 1. Of all the tickets below the total, an item that's aside wins none, and every other item wins
@@ -23,15 +19,23 @@
    one back and asking about the line. Putting all back and listing the line take that for each
    waiting item.
 7. Every call that gives me an item's handle gives one equal to the handle that I got when I added
-   it, and to no other item's from that urn, past or present.
+   it, and to no other item's from that urn, past or present, even if I've emptied it in between.
 8. Whatever the package's examples and tests show a user doing works in a separate program that
    imports it, and that program can be released.
 9. My items keep their order through every change, and a new one takes the slot that was freed
-   last, or else goes at the end. So the same calls and tickets always give me the same draws.
+   last since the urn was made or emptied, or else goes at the end. So the same calls and tickets
+   always give me the same draws.
 10. Putting back an item that's in my urn is never refused. Once all are back, every ticket draws
     what it would have if I'd added, reweighted and removed the same items, and set none aside.
 11. The line has exactly the items that are aside, once each, in the order that they were last set
     aside.
+12. Emptying is never refused. It gives me every item that was in the urn exactly once, with its
+    handle and its own weight, in the order that they'd be listed if all were put back. It leaves
+    none behind, and their handles never reach another item.
+13. An emptied urn and a new one, given the same items, changes and tickets, draw the same items.
+14. An emptied urn takes about as little memory as a new one, however large it was and however often
+    I've emptied it. Emptying takes time in proportion to the most items that it has held since it
+    was made or last emptied.
 
 ## Other rules
 - Equal items that are added separately are separate entries, each with its own handle and weight.
