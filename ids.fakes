@@ -4,3 +4,6 @@ pub fn wear_out(edit worn: Ids, slot: Size, left: u8) {
   late = Int.max_value() - (Int(left) + 1) * one_use + 1 + slot
   if worn.latest[slot] >= 0 { worn.latest[slot] = max(worn.latest[slot], late) }
 }
+
+// Skips ahead, as if restarts had left only this many first ids. There must be no slots.
+pub fn use_up(edit used: Ids, left: u8) { used.start = max(used.start, first_packed - left) }

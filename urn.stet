@@ -68,7 +68,7 @@ pub type Urn<T: Owned> {
   tree: fenwick.Tree,
   line: Line,
 }
-  claim @tree.blocks.size == @slots.size
+  claim @tree.blocks.size == @slots.size and @ids.covers(@slots.size)
   claim every at, slot in @slots { slot.is_held() or @tree.weight(at) == 0 }
   claim @vacancies == @slots.count(slot => slot.contents is :vacant(_))
   // The chain has each vacant slot once.
@@ -220,6 +220,7 @@ pub inline fn Urn.add(edit self, take item: T, weight: Int) -> Handle<T> fails R
   } else {
     @slots.push(Slot { contents: :held(item) })
     @tree.grow()
+    @ids.open(slot)
   }
 
   @tree.set(slot, weight)
