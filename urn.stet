@@ -246,6 +246,22 @@ pub fn Urn.remove(edit self, handle: Handle<T>) -> Removed<T>? {
   Removed { ..@take_out(slot), weight }
 }
 
+// Takes out every item, aside or not, and returns them in the order of their slots. The urn gives
+// its memory back and starts afresh, though it never gives out one of its old handles again.
+pub fn Urn.empty(edit self) -> List<Removed<T>> {
+  var removed = List<Removed<T>>()
+  removed.reserve_exact(@size())
+  fresh = Urn { ..Urn<T>.new(), ids: @ids.restarted(@slots.size) }
+  Urn { slots, ids, tree, line, .. } = replace(edit self, fresh)
+  for at, slot in take slots {
+    :held(item) = take slot.contents else continue
+    weight = line.weight(at) else tree.weight(at)
+    removed.push(Removed { handle: Handle { id: ids.of(at) }, item, weight })
+  }
+
+  removed
+}
+
 // Changes an item's weight. At zero it stays in the urn, but can't be drawn. If it's aside, it
 // keeps its place in line, and will come back with the new weight.
 pub inline fn Urn.set_weight(edit self, handle: Handle<T>, weight: Int) fails Refusal {

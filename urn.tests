@@ -41,3 +41,21 @@ test "an urn that's large enough to prefetch draws from its last block, however 
     expect numbers.draw(last).item == last and numbers.draw_and_remove(last).item == last
   }
 }
+
+test "an urn goes on working once emptying has used up its first ids and its packed ones" {
+  var letters = Urn<Text>.new(), spent = List<Handle<Text>>()
+  ids.use_up(edit letters.ids, left: 3)
+  for _ in 0..3 {
+    spent.push(letters.add("a", 1))
+    b = letters.add("b", 2)
+    ids.wear_out(edit letters.ids, 0, left: 0)
+    _ = letters.draw_and_remove(0)
+    c = letters.add("c", 3)
+    expect letters.get(b) == "b" and letters.draw(0).handle == c
+    expect not spent.any(earlier => letters.has(earlier))
+    expect letters.empty().map(removed => removed.handle) == [c, b]
+    spent.extend([b, c])
+  }
+
+  expect Set.of(spent).size == 9 and spent[6..].all(handle => handle.id < 0)
+}
