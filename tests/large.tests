@@ -73,6 +73,15 @@ fn Run.remove(edit self, at: Int) {
   @expect_removed(at, @real.remove(@ball_at(at).handle) else panic("the item is in the urn"))
 }
 
+fn Run.empty(edit self) {
+  balls = @places.take().filter_map(place => place)
+  expect @real.empty().map(it => Ball { handle: it.handle, number: it.item, weight: it.weight })
+    == balls
+  @gone.extend(balls.map(ball => ball.handle))
+  @freed.clear()
+  @total = 0
+}
+
 fn Run.walk(self, ticket: Int) -> Int {
   var left = ticket
   for at, ball in @places {
@@ -154,4 +163,8 @@ test "a deep urn with heavy blocks and reused slots agrees with a plain list" (s
   expect run.real.set_weight(run.gone[0], 1) fails :no_such_item
   run.expect_same()
   run.churn(rounds: 500, adds: 2, removes: 1)
+
+  // It's emptied with some slots vacant, and starts again.
+  run.empty()
+  run.churn(rounds: 200, adds: 4, removes: 1)
 }

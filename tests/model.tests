@@ -68,6 +68,8 @@ fn Model.set_aside(edit self, number: Int) fails Refusal {
   @line.push(number)
 }
 
+fn Model.empty(edit self) -> List<Ball> { replace(edit self, Model {}).balls() }
+
 fn Model.draw(self, ticket: Int) -> Ball fails Refusal {
   if @in_play().all(ball => ball.weight == 0) { fail :no_weight_left }
   var left = ticket
@@ -104,6 +106,7 @@ type Step =
   | put_back(u16)
   | put_back_first
   | put_all_back
+  | empty
 
 // What becomes of an item that's drawn.
 type Fate = stays | removed | set_aside
@@ -194,6 +197,10 @@ fn Pair.take_step(edit self, step: Step) {
       @model.line.clear()
       @real.put_all_back()
     }
+    :empty => {
+      expected = @model.empty().map(ball => @parts_for(ball))
+      expect @real.empty().map(it => (it.handle, it.item, it.weight)) == expected
+    }
   }
 }
 
@@ -273,4 +280,26 @@ test "a long line agrees with a plain list, while its items are reweighted and r
   expect pair.real.size() > 256 and pair.real.aside_count() > 64
   pair.take_step(:put_all_back)
   pair.expect_same()
+}
+
+test "an urn that's emptied again and again agrees with a new list each time" (seed: Int) {
+  var pair = Pair {}, rng = random.new(seed)
+  for _ in 0..6 {
+    for _ in 0..rng.below(120) {
+      weight = Amount.exactly(if rng.below(50) == 0 { 1 << 40 } else { rng.below(6) })
+      pick = u16(rng.below(1 << 16))
+      ticket = Amount.exactly(rng.below(pair.real.total() + 1))
+      pair.take_step(match rng.below(10) {
+        0..=5 => :add(weight)
+        6 => :set_weight(pick, weight)
+        7 => :remove(pick)
+        8 => :draw_and_remove(ticket)
+        else => :draw_and_set_aside(ticket)
+      })
+    }
+
+    pair.expect_same()
+    pair.take_step(:empty)
+    pair.expect_same()
+  }
 }
