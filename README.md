@@ -46,6 +46,10 @@ fn main() {
 
   songs.put_all_back()
   Console.print("Try {five.join(", ")}")
+
+  // Take them all out, and load another playlist.
+  for song in songs.empty() { Console.print("{song.item} weighed {song.weight}") }
+  _ = songs.add("Overture", 3)
 }
 ```
 
@@ -62,6 +66,7 @@ demo/main.stet has a biased shuffle and a chemical simulation. To run it: `stet 
 | `draw(ticket)` | Returns the selected `item`, with its `handle` and `weight`, and leaves it in. The item is borrowed, so read it before you change the urn. |
 | `draw_and_remove(ticket)` | Selects the same item, and takes it out with all of its weight. |
 | `remove(handle)` | Takes an item out, or returns none if it isn't there. |
+| `empty()` | Takes out every item, aside or not, and returns them with their handles and weights. The urn starts afresh. |
 | `get(handle)`, `weight(handle)`, `has(handle)` | Look an item up. You can edit what `get` returns. |
 | `total()` | The number of tickets, which is the sum of the weights of the items that aren't aside. |
 | `size()` | The number of items, aside or not. |

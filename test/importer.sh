@@ -31,8 +31,10 @@ done
 
 stet test
 stet run
-stet build test/samples.stet -o samples
-./samples
+for program in samples emptying; do
+  stet build "test/$program.stet" -o "$program"
+  "./$program"
+done
 
 # A user can't make up a handle, or alter one.
 check_line() {

@@ -59,6 +59,8 @@ fn main() {
   songs.put_all_back()
 
   for entry in songs.entries() { Console.print("{entry.item.title} weighs {entry.weight}") }
+  var spare = copy songs
+  for song in spare.empty() { Console.print("{song.item.title} left with {song.weight}") }
   while songs.total() > 0 { Console.print("played {play(edit songs, songs.total() - 1)}") }
 }
 END
@@ -76,6 +78,8 @@ rested 3
 song 3 waits
 song 3 weighs 3
 song 100000000 weighs 100000000
+song 3 left with 3
+song 100000000 left with 100000000
 played 100000000
 played 3
 END
