@@ -56,6 +56,7 @@ pub type Change<T: Owned> =
   | put_back(Handle<T>)
   | put_back_first
   | put_all_back
+  | empty
 
 // Once an item is drawn without replacement, its handle finds nothing, whatever happens next.
 pub fn draw_then_change<T: Owned>(
@@ -197,6 +198,7 @@ fn apply_to_both<T: Owned + Copy>(edit items: Urn<T>, edit twin: Urn<T>, change:
     :put_back(handle) => items.put_back(handle) catch _ {}
     :put_back_first => _ = items.put_back_first()
     :put_all_back => items.put_all_back()
+    :empty => _ = (items.empty(), twin.empty())
   }
 }
 
@@ -260,6 +262,7 @@ fn apply<T: Owned>(edit items: Urn<T>, take change: Change<T>) {
     :put_back(handle) => items.put_back(handle)
     :put_back_first => _ = items.put_back_first()
     :put_all_back => items.put_all_back()
+    :empty => _ = items.empty()
   }
 }
 

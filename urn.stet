@@ -249,11 +249,46 @@ pub fn Urn.remove(edit self, handle: Handle<T>) -> Removed<T>? {
 // Takes out every item, aside or not, and returns them in the order of their slots. The urn gives
 // its memory back and starts afresh, though it never gives out one of its old handles again.
 pub fn Urn.empty(edit self) -> List<Removed<T>> {
+  claim never panics
+  claim terminates
+  claim result.size == (old self).size()
+  claim every handle: Handle<T> {
+    (old self).has(handle) == any removed in result { removed.handle == handle }
+  }
+
+  claim every removed in result { (old self).held(removed) }
+  claim every j in 0..result.size {
+    every i in 0..j { (old self).comes_before(result[i].handle, result[j].handle) }
+  }
+
+  claim @size() == 0 and @total() == 0 and @aside_count() == 0 and @aside_total() == 0
+  claim @slot_count() == 0
+  claim every handle: Handle<T> {
+    not @has(handle)
+      and if (old self).has(handle) or (old self).is_spent(handle) { @is_spent(handle) }
+  }
+
   var removed = List<Removed<T>>()
   removed.reserve_exact(@size())
   fresh = Urn { ..Urn<T>.new(), ids: @ids.restarted(@slots.size) }
   Urn { slots, ids, tree, line, .. } = replace(edit self, fresh)
   for at, slot in take slots {
+    invariant removed.size == at - (old @slots)[..at].count(each => each.contents is :vacant(_))
+    invariant every done in 0..at {
+      (old @slots)[done].contents is :vacant(_)
+        or any each in removed { each.handle == (old self).handle_at(done) }
+    }
+
+    invariant every each in removed {
+      (old self).held(each) and (old self).slot(each.handle) is some(done) and done < at
+    }
+
+    invariant every j in 0..removed.size {
+      every i in 0..j {
+        (old self).comes_before(removed[i].handle, removed[j].handle)
+      }
+    }
+
     :held(item) = take slot.contents else continue
     weight = line.weight(at) else tree.weight(at)
     removed.push(Removed { handle: Handle { id: ids.of(at) }, item, weight })
@@ -595,6 +630,10 @@ pub spec fn Urn.holds(self, entry: Entry<T>) -> Bool {
   identical(@get(entry.handle), some(entry.item)) and @weight(entry.handle) == entry.weight
 }
 
+pub spec fn Urn.held(self, removed: Removed<T>) -> Bool {
+  identical(@get(removed.handle), some(removed.item)) and @weight(removed.handle) == removed.weight
+}
+
 // Slots are numbered from 0, and tickets are dealt to them in that order.
 pub spec fn Urn.slot(self, handle: Handle<T>) -> Size? { @slot_of(handle) }
 
@@ -604,7 +643,8 @@ pub spec fn Urn.freed_slots(self) -> [Size] { @chain }
 // The slots of the items that are aside, from the first in line to the last.
 pub spec fn Urn.waiting_slots(self) -> [Size] { @line.order }
 
-// `add` only makes a slot when none is vacant, so this is the most items that it has held at once.
+// `add` only makes a slot when none is vacant, so this is the most items that it has held at once
+// since it was made or last emptied.
 pub spec fn Urn.slot_count(self) -> Size {
   claim result == @size() + @freed_slots().size
 
