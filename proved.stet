@@ -202,6 +202,84 @@ fn apply_to_both<T: Owned + Copy>(edit items: Urn<T>, edit twin: Urn<T>, change:
   }
 }
 
+// An emptied urn and a new one, given the same items, changes and tickets, draw the same items.
+// Their handles differ, so the changes name items by the new urn's, and `pairs` has the emptied
+// urn's handle for each. The new urn needs its own copy of each item.
+pub fn with_a_new_urn<T: Owned + Copy>(
+  edit items: Urn<T>,
+  changes: [Change<T>],
+  ticket: Int,
+) -> Urn<T> {
+  claim items.total() == result.total()
+  claim if items.draw(ticket) returns drawn and result.draw(ticket) returns expected {
+    identical(drawn.item, expected.item) and drawn.weight == expected.weight
+  }
+
+  _ = items.empty()
+  var fresh = Urn<T>.new(), pairs = Map<Handle<T>, Handle<T>>()
+  for change in changes {
+    invariant urn.are_paired(fresh, items, pairs)
+
+    apply_in_pairs(edit items, edit fresh, edit pairs, change)
+  }
+
+  proof urn.draws_match(fresh, items, pairs, ticket)
+  fresh
+}
+
+fn apply_in_pairs<T: Owned + Copy>(
+  edit items: Urn<T>,
+  edit fresh: Urn<T>,
+  edit pairs: Map<Handle<T>, Handle<T>>,
+  change: Change<T>,
+) {
+  proved require urn.are_paired(fresh, items, pairs)
+  claim urn.are_paired(fresh, items, pairs)
+
+  match change {
+    :add(item, weight) => {
+      partner = some(items.add(item, weight)) catch _ { none }
+      handle = some(fresh.add(item, weight)) catch _ { none }
+      if handle is some(key) and partner is some(value) { pairs[key] = value }
+    }
+    :set_weight(handle, weight) => if pairs.get(handle) is some(partner) {
+      items.set_weight(partner, weight) catch _ {}
+      fresh.set_weight(handle, weight) catch _ {}
+    }
+    :overwrite(handle, item) => if pairs.get(handle) is some(partner) {
+      overwrite(edit items, partner, item)
+      overwrite(edit fresh, handle, item)
+    }
+    :remove(handle) => if pairs.get(handle) is some(partner) {
+      _ = (items.remove(partner), fresh.remove(handle))
+    }
+    :draw_and_remove(ticket) => {
+      proof urn.draws_match(fresh, items, pairs, ticket)
+      _ = items.draw_and_remove(ticket) catch _ {}
+      _ = fresh.draw_and_remove(ticket) catch _ {}
+    }
+    :draw_and_set_aside(ticket) => {
+      proof urn.draws_match(fresh, items, pairs, ticket)
+      items.draw_and_set_aside(ticket, _ => {}) catch _ {}
+      fresh.draw_and_set_aside(ticket, _ => {}) catch _ {}
+    }
+    :set_aside(handle) => if pairs.get(handle) is some(partner) {
+      items.set_aside(partner) catch _ {}
+      fresh.set_aside(handle) catch _ {}
+    }
+    :put_back(handle) => if pairs.get(handle) is some(partner) {
+      items.put_back(partner) catch _ {}
+      fresh.put_back(handle) catch _ {}
+    }
+    :put_back_first => _ = (items.put_back_first(), fresh.put_back_first())
+    :put_all_back => {
+      items.put_all_back()
+      fresh.put_all_back()
+    }
+    :empty => _ = (items.empty(), fresh.empty())
+  }
+}
+
 // With no slot vacant, a new item goes after all the others.
 pub fn add_at_the_end<T: Owned>(edit items: Urn<T>, take item: T, weight: Int) -> Handle<T> {
   claim if succeeds and (old items).freed_slots().is_empty() {
@@ -275,7 +353,8 @@ pub fn use_each_type() {
   use_every_rule<Int>(() => 0)
   use_every_rule<Text>(() => "")
   use_every_rule<Awkward>(() => Awkward { number: 0.0, tags: Set() })
-  _ = (with_a_twin<Int>([], 0), with_a_twin<Text>([], 0))
+  use_twins<Int>()
+  use_twins<Text>()
 }
 
 // Each rule is proved for all arguments, so it doesn't matter which ones it's given here.
@@ -288,4 +367,9 @@ fn use_every_rule<T: Owned>(item: fn() -> T) {
   _ = is_overtaken(edit items, (0, 1), [], (0, 1))
   _ = add_at_the_end(edit items, item(), 1)
   _ = draw_then_change(edit items, 0, [])
+}
+
+fn use_twins<T: Owned + Copy>() {
+  var items = with_a_twin<T>([], 0).0
+  _ = with_a_new_urn(edit items, [], 0)
 }

@@ -1,4 +1,4 @@
-// A lemma about two urns, which needs their private fields.
+// Lemmas about two urns, which need their private fields.
 part of urn
 
 // With nothing aside, the slots and the weights settle where each item's tickets start.
@@ -18,4 +18,66 @@ internal proof fn tickets_match<T: Owned>(one: Urn<T>, other: Urn<T>) {
   }
 
   prove one.tree.weights() == other.tree.weights()
+}
+
+// `pairs` has a partner in `other` for each handle of `one`, with the same item, weight and slot.
+// Nothing but their handles tells the two urns apart.
+internal spec fn are_paired<T: Owned>(
+  one: Urn<T>,
+  other: Urn<T>,
+  pairs: Map<Handle<T>, Handle<T>>,
+) -> Bool {
+  one.size() == other.size()
+    and one.total() == other.total()
+    and one.aside_total() == other.aside_total()
+    and one.freed_slots() == other.freed_slots()
+    and one.waiting_slots() == other.waiting_slots()
+    and every handle: Handle<T> {
+      if pairs.get(handle) is some(partner) {
+        identical(one.get(handle), other.get(partner))
+          and one.weight(handle) == other.weight(partner)
+          and one.slot(handle) == other.slot(partner)
+          and (one.has(handle) or (one.is_spent(handle) and other.is_spent(partner)))
+      } else {
+        not one.has(handle)
+      }
+    }
+}
+
+// A ticket draws partners from the two urns.
+internal proof fn draws_match<T: Owned>(
+  one: Urn<T>,
+  other: Urn<T>,
+  pairs: Map<Handle<T>, Handle<T>>,
+  ticket: Int,
+) {
+  require are_paired(one, other, pairs), Int.min_value() <= ticket <= Int.max_value()
+  claim if one.draw(ticket) returns drawn and other.draw(ticket) returns partner {
+    pairs.get(drawn.handle) == partner.handle
+  }
+
+  prove one.slots.size == other.slots.size
+
+  // A slot weighs what its partner does, or zero if it's vacant. The totals leave no room for more.
+  prove every at in 0..one.slots.size { one.tree.weights()[at] <= other.tree.weights()[at] } by {
+    spec handle = one.handle_at(at)
+    if one.has(handle) and pairs.get(handle) is some(partner) {
+      prove one.slot(handle) == at and other.slot(partner) == at
+      prove one.line.has(at) == other.line.has(at)
+    }
+  }
+
+  none_is_less(one.tree.weights(), other.tree.weights())
+  if one.draw(ticket) returns drawn and pairs.get(drawn.handle) is some(partner) {
+    prove one.owns_ticket(drawn.handle, ticket)
+    prove one.first_ticket(drawn.handle) == other.first_ticket(partner)
+    prove other.owns_ticket(partner, ticket)
+  }
+}
+
+proof fn none_is_less(low: [Int], high: [Int]) {
+  require low.size == high.size, every at in 0..low.size { low[at] <= high[at] }
+  claim low.sum() < high.sum() or low == high
+
+  if low.size > 0 { none_is_less(low[..low.size - 1], high[..high.size - 1]) }
 }
