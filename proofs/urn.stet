@@ -20,30 +20,6 @@ internal proof fn tickets_match<T: Owned>(one: Urn<T>, other: Urn<T>) {
   prove one.tree.weights() == other.tree.weights()
 }
 
-// `pairs` has a partner in `other` for each handle of `one`, with the same item, weight and slot.
-// Nothing but their handles tells the two urns apart.
-internal spec fn are_paired<T: Owned>(
-  one: Urn<T>,
-  other: Urn<T>,
-  pairs: Map<Handle<T>, Handle<T>>,
-) -> Bool {
-  one.size() == other.size()
-    and one.total() == other.total()
-    and one.aside_total() == other.aside_total()
-    and one.freed_slots() == other.freed_slots()
-    and one.waiting_slots() == other.waiting_slots()
-    and every handle: Handle<T> {
-      if pairs.get(handle) is some(partner) {
-        identical(one.get(handle), other.get(partner))
-          and one.weight(handle) == other.weight(partner)
-          and one.slot(handle) == other.slot(partner)
-          and (one.has(handle) or (one.is_spent(handle) and other.is_spent(partner)))
-      } else {
-        not one.has(handle)
-      }
-    }
-}
-
 // A ticket draws partners from the two urns.
 internal proof fn draws_match<T: Owned>(
   one: Urn<T>,
