@@ -218,6 +218,7 @@ pub fn with_a_new_urn<T: Owned + Copy>(
   _ = items.empty()
   var fresh = Urn<T>.new(), pairs = Map<Handle<T>, Handle<T>>()
   for change in changes {
+    // Nothing but their handles ever tells them apart.
     invariant urn.are_paired(fresh, items, pairs)
 
     apply_in_pairs(edit items, edit fresh, edit pairs, change)

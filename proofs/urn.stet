@@ -7,14 +7,10 @@ internal proof fn tickets_match<T: Owned>(one: Urn<T>, other: Urn<T>) {
   claim one.total() == other.total()
   claim every handle: Handle<T> { one.first_ticket(handle) == other.first_ticket(handle) }
 
-  prove one.slots.size == other.slots.size
-
   // In both trees, a slot weighs what its handle finds, or zero if that finds nothing.
   prove every at in 0..one.slots.size { one.tree.weights()[at] == other.tree.weights()[at] } by {
     spec handle = one.handle_at(at)
     prove one.slot(handle) == other.slot(handle) and one.weight(handle) == other.weight(handle)
-    prove one.tree.weight(at) == (one.weight(handle) else 0)
-    prove other.tree.weight(at) == (other.weight(handle) else 0)
   }
 
   prove one.tree.weights() == other.tree.weights()
@@ -38,7 +34,6 @@ internal proof fn draws_match<T: Owned>(
   prove every at in 0..one.slots.size { one.tree.weights()[at] <= other.tree.weights()[at] } by {
     spec handle = one.handle_at(at)
     if one.has(handle) and pairs.get(handle) is some(partner) {
-      prove one.slot(handle) == at and other.slot(partner) == at
       prove one.line.has(at) == other.line.has(at)
     }
   }
