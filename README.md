@@ -83,13 +83,15 @@ demo/main.stet has a biased shuffle and a chemical simulation. To run it: `stet 
 
 In Stet, a call that changes the urn can't return a borrowed item, which is why `draw_and_set_aside` takes a function. Return what you want to keep, as in `drawn => drawn.handle` or `drawn => copy drawn.item`. If your function fails, so does the call, and the item isn't set aside.
 
+**Emptying** is never refused. The items come out with their own weights, in the order that `entries()` would have if all were put back. The urn then deals tickets as a new one does, so a seeded run repeats, which it may not if you remove the items one by one. It gives all of its memory back, too. Only its handles differ from a new urn's, since it never repeats an old one. An earlier copy keeps its items and its line.
+
 **Tickets.** Each draw takes a uniform random integer from 0 to `total() - 1`. `Random.below(total)` gives one without bias, and so does `rng.below(total)` from `import random`, for a seeded run. Don't use `bits % total`, which favours the first items.
 
-**Handles.** A handle finds nothing once its item is removed, even after the slot is reused. Use it only with the urn that it came from, or a later copy: in another urn it may find some other item.
+**Handles.** A handle finds nothing once its item is removed, even after the slot is reused or the urn is emptied and filled again. Use it only with the urn that it came from, or a later copy: in another urn it may find some other item.
 
-Two handles from one urn are equal exactly when they came from the same `add`, even after the item is reweighted or removed, or its slot is reused. So `urn.draw(ticket).handle == ballad` says which item was drawn, and handles can be keys of a `Map` or members of a `Set`, whatever the type of item. A copy of an urn keeps the handles that were given out before it was made. After that the two urns go their own ways, and an `add` to each may return equal handles, as it may in two unrelated urns. So if you go back to an earlier copy, as an undo does, drop the handles that you've been given since it was made.
+Two handles from one urn are equal exactly when they came from the same `add`, even after the item is reweighted or removed, its slot is reused or the urn is emptied. So `urn.draw(ticket).handle == ballad` says which item was drawn, and handles can be keys of a `Map` or members of a `Set`, whatever the type of item. A copy of an urn keeps the handles that were given out before it was made. After that the two urns go their own ways, and an `add` to each may return equal handles, as it may in two unrelated urns. So if you go back to an earlier copy, as an undo does, drop the handles that you've been given since it was made.
 
-**Order.** Tickets are dealt slot by slot. A new item takes the slot that was freed last, or else a new one at the end, so the same calls and tickets always give the same draws. The urn keeps as many slots as the most items that it has held at once.
+**Order.** Tickets are dealt slot by slot. A new item takes the slot that was freed last, or else a new one at the end, so the same calls and tickets always give the same draws. The urn keeps as many slots as the most items that it has held at once since it was made or last emptied.
 
 **Refusals.** A refused call fails with a `Refusal`, and leaves the urn and its line as they were. If several of these apply, it gives the first. A refused `add` drops its item, so if that can't be copied, check the weight against `total() + aside_total()` first.
 
@@ -115,9 +117,11 @@ Nanoseconds a call on one machine, with random tickets and handles, from bench/m
 
 A `draw_and_set_aside` and a `put_back_first`, as in the player above, together take two to four times as long as a `draw`. `put_all_back` and `aside_entries` only visit the items that wait, so a sample of five from a million takes about a microsecond once its part of the urn is in the cache. The line is a linked list in a hash map, which takes about 60 bytes for each item in the longest line that the urn has had. An urn that never sets anything aside allocates nothing for it.
 
-Filling a large urn takes about 20 ns an item. bench/load.stet times whole simulations and shuffles, and bench/corners.stet times tiny urns, huge weights, large items and reused slots.
+Filling a large urn takes about 20 ns an item. Emptying takes about 8 ns a slot, or 40 ns for an item that's aside, and a round of three adds, a draw and an `empty` takes about 100 ns. bench/load.stet times whole simulations and shuffles, and bench/corners.stet times tiny urns, huge weights, large items and reused slots.
 
 The Fenwick tree is over blocks of 32 weights, and is stored in rows of one cache line. A weight takes about 4.5 bytes with its share of the tree, and a handle takes 8. Once a block is given a weight of 2^26 or more, each of its weights takes 8 bytes more. Reusing a slot adds 8 bytes for it and for each slot before it, the first time. That one `add` takes time in proportion, up to about 50 ms with ten million slots, so an `add` is only logarithmic on average.
+
+After some two billion reuses, a slot's handles are looked up in a hash map, which is slower. Emptying carries the busiest slot's count over to all the slots, so once those counts add up to two billion, that goes for every slot that's reused.
 
 ## What's proved
 - Across all tickets, an item that's aside is never drawn, and every other item is drawn exactly as many times as it weighs, so one that weighs zero never is.
@@ -127,10 +131,12 @@ The Fenwick tree is over blocks of 32 weights, and is stored in rows of one cach
 - Adding, reweighting or removing an item, or editing it through `get`, does that, and leaves every other item and its weight as they were.
 - Tickets are dealt in the order of the slots, and `entries()` is in that order too. An item keeps its slot until it's removed, so none ever overtakes another. A new item takes the slot that was freed last, or else goes after all the others.
 - An item that's drawn and removed leaves with all of its weight, and its handle finds nothing, whatever calls are made later.
-- Two adds to an urn never return equal handles, whatever calls are made between them.
+- Two adds to an urn never return equal handles, whatever calls are made between them, including `empty`.
 - `aside_entries()` lists just the items that are aside, once each, and agrees with `aside_count()` and `aside_total()`. Setting an item aside moves it to the end of the line, putting it back or removing it takes it out, and the others keep their order. Adds, new weights and edits leave the line alone. `put_back_first` takes the first, and `put_all_back` leaves none.
 - Setting aside and putting back change no item, weight, handle or slot. `draw_and_set_aside` sets aside the item that `draw` selects, and gives the same handle and weight. No new weight or other change brings an item back early.
 - Once all are back, every ticket draws what it does in a twin urn that has added, reweighted and removed the same items, and set none aside. The twin needs its own items, so this one is only proved for those that can be copied.
+- Emptying is never refused. It returns every item exactly once, with its handle and its own weight, in the order of the slots. Afterwards no handle finds anything, the size and the total are 0, and the urn has no line and no slots.
+- An emptied urn and a new one, given the same items, changes and tickets, have the same total, and every ticket draws the same item from both. This too is only proved for items that can be copied.
 - With n slots, `draw`, `set_weight`, `remove`, `set_aside`, `put_back` and `put_back_first` make at most log2(n) / 3 visits to the tree's rows, `draw_and_remove` and `draw_and_set_aside` twice that, and `add` twice that plus two. `draw` makes at most 8 visits to blocks of weights, `draw_and_remove` 10, `draw_and_set_aside` 11, and the others 3. Rows and blocks keep their numbers private, so a search has to visit them.
 - Every call ends, and none panics, unless an `add` finds that the urn has run out of handles. So no index is out of range, and no sum of weights overflows.
 
@@ -138,14 +144,15 @@ The public claims are in urn.stet, and the rules that span several calls are in 
 
 **Where the proofs stop**
 - *Types of item.* `stet prove` checks the claims for urns of Int, of Text, and of a type that can't be copied and needn't equal itself. slow/any_item.sh proves them for any type, as `stet publish` does. That takes a few minutes, so CI doesn't run it. Run it after you change the code or a claim.
-- *Logarithmic time.* The bound counts visits, and not instructions. It doesn't say that a visit takes constant time, or limit the work outside rows and blocks, such as looking up a handle, freeing a slot or keeping the line. Those are only tested, as is the time that `put_all_back` and `aside_entries` take. A visit is a call that `row_visits` or `block_visits` lists, so a new way into rows.stet or blocks.stet has to be added there. test/visits.sh checks that no method is left out.
+- *Logarithmic time.* The bound counts visits, and not instructions. It doesn't say that a visit takes constant time, or limit the work outside rows and blocks, such as looking up a handle, freeing a slot or keeping the line. Those are only tested, as is the time that `put_all_back`, `aside_entries` and `empty` take. A visit is a call that `row_visits` or `block_visits` lists, so a new way into rows.stet or blocks.stet has to be added there. test/visits.sh checks that no method is left out.
 - *Your function.* The claims that `draw_and_set_aside` ends, doesn't panic, keeps to its visits and has `draw`'s answer and refusals are proved for a `use` that just returns the handle and the weight. That `use` gets the right item is only tested.
 - *Size.* The claims suppose that memory doesn't run out. Running out of handles takes more than 2^63 adds, but no claim says so. It's checked at run time.
 
 ## What's only tested
 - test/work.sh counts all the work of `add`, `remove`, `draw`, `set_weight` and `draw_and_remove`, of setting one item aside or putting it back, and of the questions about the line, with a thousand slots and with a million, and checks that its average grows no faster than the tree's depth.
 - test/samples.stet takes 100,000 samples of five from a million items in under ten seconds, both before and after all of them have waited in line.
-- tests/ has examples, which include handles as keys of maps and sets and a copy's line, and compares the whole urn and its line with plain lists. tests/large.tests does that for some 17,500 items, with four levels, heavy blocks and reused slots in one urn, but nothing aside.
+- test/emptying.stet checks that thirty urns that have each held a million items and been emptied take less than twice the peak memory of one, and the same for smaller ones with reused slots, heavy weights and a line. It also puts three items in an urn that once held a million, and empties it, 100,000 times in under ten seconds.
+- tests/ has examples, which include handles as keys of maps and sets, a copy's line and a copy of an urn that's then emptied, and compares the whole urn and its line with plain lists. tests/large.tests does that for some 17,500 items, with four levels, heavy blocks and reused slots in one urn, but nothing aside.
 - fenwick.tests compares the tree with a textbook one, and test/load.sh checks that an optimized build makes the same draws as that did.
 - test/importer.sh runs the tests in tests/ and the examples in a separate program that imports the package, and checks that such a program can't make up a handle or alter one. It releases this page's examples, and test/release.sh releases a program that makes every call and has claims of its own. slow/never_panics.sh adds a `claim never panics` around `draw_and_remove`. That takes over a minute, so CI doesn't run it. Run it after you change the code or a proof.
 
