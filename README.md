@@ -103,7 +103,7 @@ Two handles from one urn are equal exactly when they came from the same `add`, e
 | `:negative_weight` | A weight below zero |
 | `:total_overflow` | A change that would take all the weights together, aside or not, past 2^63 - 1 |
 
-**Panics.** `stet add` says that the package has guards that could panic. The claims below rule those out, but a program that says `must not panic` is refused all the same. `must only panic explicitly` works. A `claim never panics` of your own makes your release prove the urn's code again, which is a long search.
+**Panics.** `stet add` says that the package has guards that could panic. The claims below rule those out, but a program that says `must not panic` is refused all the same. `must only panic explicitly` works. A `claim never panics` of your own makes your release prove the urn's code again. That can take minutes, and can fail though the claim is true, as it does for a function that calls `set_weight` and then `draw`.
 
 ## Speed
 Nanoseconds a call on one machine, with random tickets and handles, from bench/main.stet:
@@ -133,17 +133,18 @@ After some two billion reuses, a slot's handles are looked up in a hash map, whi
 - An item that's drawn and removed leaves with all of its weight, and its handle finds nothing, whatever calls are made later.
 - Two adds to an urn never return equal handles, whatever calls are made between them, including `empty`.
 - `aside_entries()` lists just the items that are aside, once each, and agrees with `aside_count()` and `aside_total()`. Setting an item aside moves it to the end of the line, putting it back or removing it takes it out, and the others keep their order. Adds, new weights and edits leave the line alone. `put_back_first` takes the first, and `put_all_back` leaves none.
-- Setting aside and putting back change no item, weight, handle or slot. `draw_and_set_aside` sets aside the item that `draw` selects, and gives the same handle and weight. No new weight or other change brings an item back early.
-- Once all are back, every ticket draws what it does in a twin urn that has added, reweighted and removed the same items, and set none aside. The twin needs its own items, so this one is only proved for those that can be copied.
+- Setting aside and putting back change no item, weight, handle or slot. An item that's aside isn't drawn until it's put back, even if it's reweighted.
+- `draw_and_set_aside` sets aside the item that `draw` selects, and gives the same handle and weight.
+- Once all are back, every ticket draws what it would in an urn that had added, reweighted and removed the same items, and set none aside.
 - Emptying is never refused. It returns every item exactly once, with its handle and its own weight, in the order of the slots. Afterwards no handle finds anything, the size and the total are 0, and the urn has no line and no slots.
-- An emptied urn and a new one, given the same items, changes and tickets, have the same total, and every ticket draws the same item from both. This too is only proved for items that can be copied.
-- With n slots, `draw`, `set_weight`, `remove`, `set_aside`, `put_back` and `put_back_first` make at most log2(n) / 3 visits to the tree's rows, `draw_and_remove` and `draw_and_set_aside` twice that, and `add` twice that plus two. `draw` makes at most 8 visits to blocks of weights, `draw_and_remove` 10, `draw_and_set_aside` 11, and the others 3. Rows and blocks keep their numbers private, so a search has to visit them.
+- An emptied urn and a new one, given the same items, changes and tickets, have the same total, and every ticket draws the same item from both.
+- Drawing, adding, reweighting, removing, setting aside or putting back one item visits only a logarithmic part of the tree. With n slots, that's at most 2 × log2(n) / 3 + 2 visits to its rows, and 11 to its blocks of weights. Each call's claim has its own bound.
 - Every call ends, and none panics, unless an `add` finds that the urn has run out of handles. So no index is out of range, and no sum of weights overflows.
 
 The public claims are in urn.stet, and the rules that span several calls are in proved.stet.
 
 **Where the proofs stop**
-- *Types of item.* `stet prove` checks the claims for urns of Int, of Text, and of a type that can't be copied and needn't equal itself. slow/any_item.sh proves them for any type, as `stet publish` does. That takes a few minutes, so CI doesn't run it. Run it after you change the code or a claim.
+- *Types of item.* `stet prove` checks the claims for urns of Int, of Text, and of a type that can't be copied and needn't equal itself. slow/any_item.sh proves them for any type, as `stet publish` does. That takes a few minutes, so CI doesn't run it. Run it after you change the code or a claim. The two rules that compare one urn with another are only proved for items that can be copied.
 - *Logarithmic time.* The bound counts visits, and not instructions. It doesn't say that a visit takes constant time, or limit the work outside rows and blocks, such as looking up a handle, freeing a slot or keeping the line. Those are only tested, as is the time that `put_all_back`, `aside_entries` and `empty` take. A visit is a call that `row_visits` or `block_visits` lists, so a new way into rows.stet or blocks.stet has to be added there. test/visits.sh checks that no method is left out.
 - *Your function.* The claims that `draw_and_set_aside` ends, doesn't panic, keeps to its visits and has `draw`'s answer and refusals are proved for a `use` that just returns the handle and the weight. That `use` gets the right item is only tested.
 - *Size.* The claims suppose that memory doesn't run out. Running out of handles takes more than 2^63 adds, but no claim says so. It's checked at run time.
