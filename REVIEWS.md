@@ -1,5 +1,45 @@
 # Reviews
 
+## 2027-01-07, at 7fa48df
+The code is as it was in the review below, so I looked elsewhere: at other kinds of build, other kinds of program, and a published copy. I found no wrong draw, lost item or slow call, and no panic in the urn. There's one more small bug in releasing a program, and the bug below is still open.
+
+### Bug: a program that trusts the published urn can't release the README's examples
+Input: publish the package to a folder, add it from there, and mark it `trusted`.
+
+```sh
+stet publish "$scratch/host" urn 1.0    # in a clone of this project; it takes several minutes
+stet new "$scratch/app" tool empty && cd "$scratch/app"
+echo "source author $scratch/host" >> package.stet
+stet add "$scratch/host" author/urn
+sed -i 's|^package author/urn .*|& trusted|' package.stet
+```
+
+Put either of README.md's examples in src/main.stet, with `import author/urn { Urn }`, and run `stet release`.
+
+The right answer: it's released. Rule 8 in NOTES.md says so of any program that imports the package and does what the examples show. Publishing says "Programs that trust urn will assume its claims", which is the line that slow/any_item.sh checks for. These programs have no claims of their own.
+
+What it did: it built no release, with an empty cache or a warm one.
+- The first example: `2 claims aren't proved (deps/author.urn/blocks.stet:80, deps/author.urn/ids.stet:83)`, and `Urn.add` "isn't proved to meet the condition on urn.stet:71".
+- The second: `2 claims aren't proved (deps/author.urn/blocks.stet:80, deps/author.urn/urn.stet:598)`, and "it rests on something that a package has `assumed`".
+
+It takes both publishing and `trusted`. Both examples are released from the published copy without that word, and from a folder that's added as README.md says, even with it. `stet build` works, and the first example then runs. I didn't find out whether the package or the toolchain is at fault.
+
+Trusting the published copy is no way round the bug below, either. That program is refused there too, even without its claim.
+
+### For the owner to decide
+The four points in the review below still stand, and there's one more.
+- **A seeded player panics where README.md says that the draw is refused.** Take the README's player, with twenty songs, and `rng.below` in place of `Random.below`, as "Tickets" suggests. At the 21st draw, the program stops with "The call doesn't meet the function's `require` clause", since `rng.below(0)` panics before the urn is called. `Random.below(0)` returns 0. So a seeded program has to test `total() > 0` first, and README.md doesn't say so.
+
+### What I tried
+All of it was in separate programs that import the package.
+- One random run of 522,352 steps against a plain list, with every kind of change, up to 16,500 items, and weights around 2^26, 2^31, 2^32 and the limit, and totals past 2^53. It passed, with the same draws, as a plain build, `--dev`, `--min`, `--no-avx512`, JavaScript, Wasm and a release, and from the published copy. Half of it ran under valgrind, with no report. It builds for aarch64, which I couldn't run.
+- Times for each kind of change with 1,000 to 500,000 items, natively, with `--dev` and `--debug`, and in JavaScript and Wasm. None grew out of line. Nor did a `Set` of two million handles from reused slots.
+- A player that ran for 100 million steps while its songs were replaced, at the same peak memory throughout. Thirty emptied urns of half a million Texts, each given one item back, peaked 7% above one.
+- Items with a cleanup, which ran exactly once each, through removal, a refused `add`, emptying and a panic in `use`. An urn as a constant, a type that holds an urn of itself, items that hold handles, calls nested in each other's arguments, and fifty tasks sharing one urn.
+- Releases of a web page, of a package built on the urn (also for Python and Wasm), of a program that imports both, and of a user's own claims about totals and about ending. All passed, as did `stet prove deps`. A first release of the README's first example takes about a minute.
+- The compiler refuses to make an urn or a handle `Json`, to print a handle, and a `use` that reads the urn. The spec asks for none of those.
+- I didn't run the gate. `stet release --verify` couldn't verify, since its extra tool isn't installed.
+
 ## 2027-01-07, at 2202dcd
 I found no wrong draw, lost item, panic or slow call. There's one small bug, in releasing a program that uses the urn.
 
