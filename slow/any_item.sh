@@ -1,6 +1,7 @@
 #!/bin/sh
 # Proves every claim for any type of item, where `stet prove` only covers the types that are used
 # here. Publishing does that, so this publishes to a scratch folder. It takes a few minutes.
+# An argument, if there is one, is a folder to publish to instead.
 set -eu
 
 cd "$(dirname "$0")/.."
@@ -11,7 +12,7 @@ trap 'rm -rf "$scratch"' EXIT
 mkdir "$scratch/urn"
 cp -R ./*.stet ./*.tests ./*.fakes proofs tests "$scratch/urn"
 cd "$scratch/urn"
-stet publish "$scratch/host" urn 1.0 | tee "$scratch/report"
+stet publish "${1:-$scratch/host}" urn 1.0 | tee "$scratch/report"
 
 # Publishing passes even if that proof fails, and then leaves this line out.
 grep -q 'Programs that trust urn will assume its claims\.' "$scratch/report"

@@ -3,19 +3,11 @@
 # README says. Code in the package's own folder can do more, such as compare private fields.
 set -eu
 
-package=$PWD
-scratch=$(mktemp -d)
-trap 'rm -rf "$scratch"' EXIT
-
-stet new "$scratch/app" tool empty
-cd "$scratch/app"
-stet add "$package" local/urn
+. test/helpers/app.sh
 
 # Each of the README's examples has a turn as the program's main.
-examples=$(grep -c '^```stet$' "$package/README.md")
-for wanted in $(seq "$examples"); do
-  awk -v wanted="$wanted" '/^```/ { inside = /stet/ && ++seen == wanted; next } inside' \
-    "$package/README.md" > src/main.stet
+for number in $(seq "$example_count"); do
+  example "$number" > src/main.stet
   stet release
   out/main
 done
@@ -25,7 +17,7 @@ for folder in tests test demo bench; do
   mkdir "$folder"
   for file in "$package/$folder"/*.stet "$package/$folder"/*.tests; do
     [ -f "$file" ] || continue
-    sed 's|^import urn|import local/urn|' "$file" > "$folder/${file##*/}"
+    as_imported < "$file" > "$folder/${file##*/}"
   done
 done
 
@@ -39,7 +31,7 @@ done
 # A user can't make up a handle, or alter one.
 check_line() {
   cat > src/main.stet <<END
-import local/urn
+import $urn
 
 fn main() {
   var numbers = urn.Urn<Int>.new()

@@ -4,19 +4,13 @@
 # in this folder. An argument, if there is one, is a further claim for the user's function.
 set -eu
 
-package=$PWD
-scratch=$(mktemp -d)
-trap 'rm -rf "$scratch"' EXIT
-
-stet new "$scratch/app" tool empty
-cd "$scratch/app"
-stet add "$package" local/urn
+. test/helpers/app.sh
 
 # The numbers come from outside, since a guard can be easier to prove for a constant.
 cat > src/main.stet <<END
 must only panic explicitly
 
-import local/urn { Urn }
+import $urn { Urn }
 
 data Song { title: Text }
 
