@@ -7,7 +7,7 @@ set -eu
 . test/helpers/app.sh
 
 # The numbers come from outside, since a guard can be easier to prove for a constant.
-cat > src/main.stet <<END
+cat > "$scratch/main.stet" <<END
 must only panic explicitly
 
 import $urn { Urn }
@@ -58,6 +58,15 @@ fn main() {
   while songs.total() > 0 { Console.print("played {play(edit songs, songs.total() - 1)}") }
 }
 END
+
+# Without claims of its own, it has none of ours to prove. Such a proof depends on how the urn was
+# added, and may fail for one way alone. A `proved require` on a `pub` function would bring one.
+grep -Ev '^(must| *claim) ' "$scratch/main.stet" > src/main.stet
+stet release -v 2>&1 | tee "$scratch/report"
+grep -q '^claims: [0-9]*, not proved here' "$scratch/report"
+grep -q '^release: passed' "$scratch/report"
+
+cp "$scratch/main.stet" src/main.stet
 stet release
 out/main 3 100000000 > actual
 diff - actual <<END
