@@ -21,7 +21,8 @@ None.
 7. Every call that gives me an item's handle gives one equal to the handle that I got when I added
    it, and to no other item's from that urn, past or present, even if I've emptied it in between.
 8. Whatever the package's examples and tests show a user doing works in a separate program that
-   imports it, and that program can be released.
+   imports it, and that program can be released, whether it adds the urn from its folder or from a
+   published copy, trusted or not.
 9. My items keep their order through every change, and a new one takes the slot that was freed
    last since the urn was made or emptied, or else goes at the end. So the same calls and tickets
    always give me the same draws.

@@ -74,7 +74,7 @@ pub inline fn Blocks.set(edit self, at: Size, weight: Weight) {
 }
 
 // Returns the index of the weight that a ticket falls in, counting tickets from a block's start.
-pub inline fn Blocks.find(self, block: Size, ticket: Int) -> Size {
+internal inline fn Blocks.find(self, block: Size, ticket: Int) -> Size {
   spec first = sum_before(@weights, block * block_size)
   proved require first <= first + ticket < sum_before(@weights, (block + 1) * block_size)
   proved require @weights.sum() <= Int.max_value()
@@ -190,8 +190,8 @@ spec fn stores(light: LightBlock, heavy: Box<HeavyBlock>?, weights: [Int], block
   }
 }
 
-// How many times a call has visited a block. This has to count every pub method of Blocks, and each
-// of those has to stay in one block.
+// How many times a call has visited a block. This has to count every method of Blocks that isn't
+// private, and each of those has to stay in one block.
 pub spec fn block_visits() -> Int {
   Blocks.weight.calls.size + Blocks.find.calls.size + Blocks.set.calls.size + Blocks.grow.calls.size
 }

@@ -79,7 +79,7 @@ pub spec fn Ids.covers(self, slots: Int) -> Bool {
 }
 
 // Sees that a new slot at the end has an id. It already does, until the first ids run out.
-pub inline fn Ids.open(edit self, slot: Size) {
+internal inline fn Ids.open(edit self, slot: Size) {
   proved require @covers(slot)
   claim @covers(slot + 1) and @slot_of(@of(slot)) == slot and not (old self).is_retired(@of(slot))
   claim every other in 0..slot { @of(other) == (old self).of(other) }
@@ -121,7 +121,7 @@ pub fn Ids.renew(edit self, slot: Size) {
 }
 
 // The ids to go on with once all of these slots are gone. They hold no memory.
-pub fn Ids.restarted(self, slots: Size) -> Ids {
+internal fn Ids.restarted(self, slots: Size) -> Ids {
   proved require @covers(slots)
   claim result.covers(0)
   claim every id: Int {

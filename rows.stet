@@ -42,7 +42,7 @@ const covering: [[u64; row_size]; row_size] = {
 }
 
 // A negative change is added as its two's complement. The claim shows that each sum is exact.
-pub inline fn Row.add(edit self, place: Place, change: Int) {
+internal inline fn Row.add(edit self, place: Place, change: Int) {
   proved require every node in 0..row_size {
     if span_start(node) <= place <= node { 0 <= @nodes[node] + change <= Int.max_value() }
   }
@@ -58,8 +58,8 @@ pub inline fn Row.add(edit self, place: Place, change: Int) {
   @nodes = nodes
 }
 
-// How many times a call has visited a row. This has to count every pub function of a Row, and each
-// of those has to take constant time.
+// How many times a call has visited a row. This has to count every function of a Row that isn't
+// private, and each of those has to take constant time.
 pub spec fn row_visits() -> Int {
   Row.find.calls.size + Row.add.calls.size + Row.zeros.calls.size
 }
