@@ -39,6 +39,8 @@ None.
     was made or last emptied.
 
 ## Other rules
+- I can release a function that claims never to panic and makes any of the calls that never do, one
+  after another, unless I trust a published copy.
 - Equal items that are added separately are separate entries, each with its own handle and weight.
 - An urn that never sets anything aside pays next to nothing for the line, in time or in memory.
 - If the function that I give `draw_and_set_aside` fails, the item isn't set aside.

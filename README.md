@@ -103,7 +103,7 @@ Two handles from one urn are equal exactly when they came from the same `add`, e
 | `:negative_weight` | A weight below zero |
 | `:total_overflow` | A change that would take all the weights together, aside or not, past 2^63 - 1 |
 
-**Panics.** `stet add` says that the package has guards that could panic. The claims below rule those out, but a program that says `must not panic` is refused all the same. `must only panic explicitly` works. A `claim never panics` of your own makes your release prove the urn's code again. That can take minutes, and can fail though the claim is true, as it does for a function that calls `set_weight` and then `draw`.
+**Panics.** `stet add` says that the package has guards that could panic. The claims below rule those out, but a program that says `must not panic` is refused all the same. `must only panic explicitly` works. So does a `claim never panics` on your own function, such as one that reweights and then draws. Your first release then proves the urn's code again, which takes about a minute. Leave `add` out of that function, since it panics if the urn runs out of handles.
 
 ## Speed
 Nanoseconds a call on one machine, with random tickets and handles, from bench/main.stet:

@@ -115,25 +115,45 @@ inline fn Tree.find_block(self, ticket: Int) -> (Size, Int) {
   proved require 0 <= ticket < @total
   claim result.1 >= 0 and result.1 == ticket - sum_before(@weights(), result.0 * block_size)
   claim ticket < sum_before(@weights(), (result.0 + 1) * block_size)
+  claim row_visits() <= @levels.size
 
   proof level_is_spanned(@levels, @weights(), @levels.size, 1)
   var at: Size = 0, left = u64(ticket)
-  for level, rows in reverse @levels {
+  for level in reverse 0..@levels.size {
+    // Keep this one. A user's proof that their call never panics needs it for the index.
+    invariant level == 0 or at < @levels[level - 1].size
     invariant left == ticket - first_ticket(@weights(), level, at)
     invariant ticket < first_ticket(@weights(), level, at + 1)
+    invariant row_visits() <= @levels.size - level
 
-    proof level_is_spanned(@levels, @weights(), level + 1, at)
-    (place, rest) = rows[at].find(left)
-
-    // Don't prune these. Importers don't get proofs/found, and without them their search gives up.
-    spec below = at * row_size + place
-    prove rest == ticket - first_ticket(@weights(), level, below) by { cases place }
-    prove ticket < first_ticket(@weights(), level, below + 1) by { cases place }
-    left = rest
-    at = at * row_size + place
+    (at, left) = @descend(level, at, left)
   }
 
   (at, Int(left))
+}
+
+// Takes how far a ticket falls into one of a level's rows. Returns the place on that level that it
+// falls in, and how far into that place it falls.
+//
+// This is a function for the sake of its claims. A user's `claim never panics` can lean on those,
+// where it would have to work through a loop's steps again.
+inline fn Tree.descend(self, level: Size, row: Size, left: u64) -> (Size, u64) {
+  spec ticket = first_ticket(@weights(), level + 1, row) + left
+  proved require level < @levels.size and row < @levels[level].size
+  proved require ticket < first_ticket(@weights(), level + 1, row + 1)
+  claim level == 0 or result.0 < @levels[level - 1].size
+  claim result.1 == ticket - first_ticket(@weights(), level, result.0)
+  claim ticket < first_ticket(@weights(), level, result.0 + 1)
+
+  (place, rest) = @levels[level][row].find(left)
+  below = row * row_size + place
+
+  // Don't prune these. Importers don't get proofs/found, and without them their search gives up.
+  prove rest == ticket - first_ticket(@weights(), level, below) by { cases place }
+  prove ticket < first_ticket(@weights(), level, below + 1) by { cases place }
+  proof level_is_spanned(@levels, @weights(), level, below)
+  proof level_is_spanned(@levels, @weights(), level, below + 1)
+  (below, rest)
 }
 
 // Adds `change` to every node that covers the weight at `changed`.

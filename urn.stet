@@ -548,9 +548,10 @@ inline fn Urn.slot_of(self, handle: Handle<T>) -> Size? {
   if slot < @slots.size and (@vacancies == 0 or @slots[slot].is_held()) { slot } else { none }
 }
 
-// The slot that a ticket selects.
+// The slot that a ticket selects. A user's proof that a draw never panics rests on this claim.
 inline fn Urn.find(self, ticket: Int) -> Size {
   require 0 <= ticket < @total()
+  claim result < @slots.size and @slots[result].is_held() and not @line.has(result)
 
   @tree.find(ticket, first => @prefetch_block(first))
 }
