@@ -51,3 +51,57 @@ test "an offer takes the slot and the handle that an add would, even after a ref
     expect each_urn.total() == 12 and each_urn.draw(each(3..=7)).item == "D"
   }
 }
+
+type Weight = small(u8) | near_limit(u8) | exactly(Int)
+
+fn Weight.value(self) -> Int {
+  match self {
+    :small(n) => Int(n) % 4 - 1
+    :near_limit(n) => most - Int(n) % 4
+    :exactly(n) => n
+  }
+}
+
+type Turn = offer_new(Weight) | offer_again(Weight) | set_aside | put_back | take_out | empty
+
+// The names and weights of the prizes that have tickets, and then of those in line.
+fn listing(prizes: Urn<Prize>) -> List<List<(Text, Int)>> {
+  [prizes.entries(), prizes.aside_entries()].map(
+    entries => entries.map(entry => (copy entry.item.name, entry.weight))
+  )
+}
+
+fn offer_or_keep(edit prizes: Urn<Prize>, edit hands: List<Prize>, take prize: Prize, weight: Int) {
+  (name, before) = (copy prize.name, listing(prizes))
+  match take offer(edit prizes, prize, weight) {
+    :added(handle) => expect prizes.get(handle)?.name == name and prizes.weight(handle) == weight
+    :refused(returned, _) => {
+      expect returned.name == name and listing(prizes) == before
+      hands.push(returned)
+    }
+  }
+}
+
+test "every prize is either in the urn or in my hands, and never both" (turns: List<Turn>) {
+  var prizes = Urn<Prize>.new(), hands = List<Prize>(), made = List<Text>()
+  for at, turn in turns {
+    match turn {
+      :offer_new(weight) => {
+        made.push("prize {at}")
+        offer_or_keep(edit prizes, edit hands, Prize { name: "prize {at}" }, weight.value())
+      }
+      :offer_again(weight) => if hands.pop() is some(prize) {
+        offer_or_keep(edit prizes, edit hands, prize, weight.value())
+      }
+      :set_aside => if prizes.total() > 0 {
+        prizes.draw_and_set_aside(0, _ => {})
+      }
+      :put_back => _ = prizes.put_back_first()
+      :take_out => if prizes.total() > 0 { hands.push(prizes.draw_and_remove(0).item) }
+      :empty => for removed in take prizes.empty() { hands.push(take removed.item) }
+    }
+
+    in_urn = listing(prizes).flat_map(entries => entries.map(entry => copy entry.0))
+    expect (in_urn + hands.map(prize => copy prize.name)).sorted() == made.sorted()
+  }
+}
