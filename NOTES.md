@@ -37,6 +37,8 @@ None.
 14. An emptied urn takes about as little memory as a new one, however large it was and however often
     I've emptied it. Emptying takes time in proportion to the most items that it has held since it
     was made or last emptied.
+15. An item that I offer is either in the urn or back in my hands, unchanged, and never both. An
+    offer is accepted or refused just as an add would be, for the same reason or with the same handle.
 
 ## Other rules
 - I can release a function that claims never to panic and makes any of the calls that never do, one

@@ -62,6 +62,7 @@ demo/main.stet has a biased shuffle and a chemical simulation. To run it: `stet 
 |-|-|
 | `Urn<T>.new()` | Makes an empty urn. |
 | `add(item, weight)` | Puts an item in, and returns its handle. |
+| `offer(item, weight)` | The same, but a refusal gives the item back. Returns `:added(handle)` or `:refused(item, refusal)`. |
 | `set_weight(handle, weight)` | Changes an item's weight. At zero it stays in the urn, but is never drawn. |
 | `draw(ticket)` | Returns the selected `item`, with its `handle` and `weight`, and leaves it in. The item is borrowed, so read it before you change the urn. |
 | `draw_and_remove(ticket)` | Selects the same item, and takes it out with all of its weight. |
@@ -93,7 +94,7 @@ Two handles from one urn are equal exactly when they came from the same `add`, e
 
 **Order.** Tickets are dealt slot by slot. A new item takes the slot that was freed last, or else a new one at the end, so the same calls and tickets always give the same draws. The urn keeps as many slots as the most items that it has held at once since it was made or last emptied.
 
-**Refusals.** A refused call fails with a `Refusal`, and leaves the urn and its line as they were. If several of these apply, it gives the first. A refused `add` drops its item, so if that can't be copied, check the weight against `total() + aside_total()` first.
+**Refusals.** A refused call fails with a `Refusal`, and leaves the urn and its line as they were. If several of these apply, it gives the first. `offer` returns its refusal, and doesn't fail.
 
 | Refusal | When |
 |-|-|
@@ -103,7 +104,25 @@ Two handles from one urn are equal exactly when they came from the same `add`, e
 | `:negative_weight` | A weight below zero |
 | `:total_overflow` | A change that would take all the weights together, aside or not, past 2^63 - 1 |
 
-**Panics.** `stet add` says that the package has guards that could panic. The claims below rule those out, but a program that says `must not panic` is refused all the same. `must only panic explicitly` works. So does a `claim never panics` on your own function, such as one that reweights and then draws. Your first release then proves the urn's code again, which takes about a minute. Leave `add` out of that function, since it panics if the urn runs out of handles.
+A refused `add` drops its item, so use `offer` for one that can't be copied. It accepts and refuses just what `add` does, and gives the same handle.
+
+```stet
+import local/urn { Urn }
+
+unique type Prize { name: Text }
+
+fn main() {
+  var prizes = Urn<Prize>.new()
+  for (name, weight) in [("Gold", Int.max_value()), ("Cup", 1)] {
+    match take prizes.offer(Prize { name }, weight) {
+      :added(_) => Console.print("{name} is in the urn")
+      :refused(prize, refusal) => Console.print("I still have {prize.name}, since {refusal}")
+    }
+  }
+}
+```
+
+**Panics.** `stet add` says that the package has guards that could panic. The claims below rule those out, but a program that says `must not panic` is refused all the same. `must only panic explicitly` works. So does a `claim never panics` on your own function, such as one that reweights and then draws. Your first release then proves the urn's code again, which takes about a minute. Leave `add` and `offer` out of that function, since they panic if the urn runs out of handles.
 
 ## Speed
 Nanoseconds a call on one machine, with random tickets and handles, from bench/main.stet:

@@ -27,6 +27,9 @@ pub data Entry<T: Owned> { handle: Handle<T>, item: read T, weight: Int }
 // An item that has left an urn, with the handle and the weight that it had.
 pub data Removed<T: Owned> { handle: Handle<T>, item: T, weight: Int }
 
+// What became of an item that was offered. It's in the urn under this handle, or else it's here.
+pub type Offered<T: Owned> = added(Handle<T>) | refused(T, Refusal)
+
 // Why a call was refused. A refused call leaves the urn as it was.
 pub type Refusal =
   | no_weight_left
@@ -169,7 +172,7 @@ pub fn Urn.aside_total(self) -> Int {
 }
 
 // Puts an item in the urn, and returns its handle. It takes the slot that was freed last, or else
-// a new one at the end.
+// a new one at the end. A refusal drops the item, so use `offer` for one that you can't lose.
 pub inline fn Urn.add(edit self, take item: T, weight: Int) -> Handle<T> fails Refusal {
   claim never panics except [ids.spares_ran_out]
   claim terminates
@@ -182,31 +185,7 @@ pub inline fn Urn.add(edit self, take item: T, weight: Int) -> Handle<T> fails R
   }
 
   claim if fails { identical(self, old self) }
-  claim if succeeds {
-    identical(@get(result), some(old item))
-      and @weight(result) == weight
-      and not @is_aside(result)
-      and @total() == (old self).total() + weight
-      and @size() == (old self).size() + 1
-  }
-
-  claim if succeeds {
-    not (old self).has(result) and not (old self).is_spent(result)
-  }
-
-  claim if succeeds { @differs_only_at(result, old self) }
-  claim @waiting_slots() == (old self).waiting_slots()
-    and @aside_total() == (old self).aside_total()
-
-  spec freed = (old self).freed_slots()
-  claim if succeeds {
-    if freed.last() is some(last) {
-      @slot(result) == last and @freed_slots() == freed[..freed.size - 1]
-    } else {
-      @slot(result) == (old self).size() and @freed_slots().is_empty()
-    }
-  }
-
+  claim if succeeds { @has_added(result, old item, weight, old self) }
   claim row_visits() <= 2 * log8(@slot_count()) + 2 and block_visits() <= 3
 
   check_weight(weight, @total() + @aside_total())
@@ -225,6 +204,29 @@ pub inline fn Urn.add(edit self, take item: T, weight: Int) -> Handle<T> fails R
 
   @tree.set(slot, weight)
   @handle_at(slot)
+}
+
+// Adds an item as `add` does, but gives it back with the refusal if it's refused.
+pub inline fn Urn.offer(edit self, take item: T, weight: Int) -> Offered<T> {
+  claim never panics except [ids.spares_ran_out]
+  claim terminates
+  claim if weight < 0 {
+    result is :refused(_, :negative_weight)
+  } else if (old self).total() + (old self).aside_total() + weight > Int.max_value() {
+    result is :refused(_, :total_overflow)
+  } else {
+    result is :added(_)
+  }
+
+  claim match result {
+    :added(handle) => @has_added(handle, old item, weight, old self)
+    :refused(returned, _) => identical(returned, old item) and identical(self, old self)
+  }
+
+  claim row_visits() <= 2 * log8(@slot_count()) + 2 and block_visits() <= 3
+
+  check_weight(weight, @total() + @aside_total()) catch refusal { return :refused(item, refusal) }
+  :added(@add(item, weight) catch _ { panic("the weight was just checked") })
 }
 
 // Takes an item out of the urn, or returns none if it isn't there.
@@ -696,6 +698,26 @@ pub spec fn Urn.has_gained(self, weight: Int, is_aside: Bool, before: Urn<T>) ->
   } else {
     @total() == before.total() + weight and @aside_total() == before.aside_total()
   }
+}
+
+// This urn is `before`, with just that item and its weight put in, under a handle that's new. It's
+// in the slot that was freed last, or else in a new one at the end.
+pub spec fn Urn.has_added(self, handle: Handle<T>, item: T, weight: Int, before: Urn<T>) -> Bool {
+  freed = before.freed_slots()
+  identical(@get(handle), some(item))
+    and @weight(handle) == weight
+    and not @is_aside(handle)
+    and not before.has(handle)
+    and not before.is_spent(handle)
+    and @has_gained(weight, false, before)
+    and @size() == before.size() + 1
+    and @differs_only_at(handle, before)
+    and @waiting_slots() == before.waiting_slots()
+    and if freed.last() is some(last) {
+      @slot(handle) == last and @freed_slots() == freed[..freed.size - 1]
+    } else {
+      @slot(handle) == before.size() and @freed_slots().is_empty()
+    }
 }
 
 // This urn is `before`, with just that item and its weight taken out, and its slot freed last.

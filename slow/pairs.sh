@@ -1,7 +1,8 @@
 #!/bin/sh
 # Calls that never panic alone don't in a row, and a user's release has to be able to prove that. It
 # searches through the urn's code again, from whatever state their earlier calls left. So this
-# claims it of every change, followed by every call. `add` is left out, as it may run out of handles.
+# claims it of every change, followed by every call. `add` and `offer` are left out, since they
+# may run out of handles.
 set -eu
 
 cd "$(dirname "$0")/.."

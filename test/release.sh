@@ -35,6 +35,11 @@ fn main() {
     number = arg.to_int() else panic("each argument is a number")
     handle = songs.add(Song { title: "song" }, number)
     _ = songs.remove(songs.add(Song { title: "skipped" }, number))
+    match take songs.offer(Song { title: "offered" }, number - 4) {
+      :added(offered) => _ = songs.remove(offered)
+      :refused(song, refusal) => Console.print("{song.title} came back, as {refusal}")
+    }
+
     songs.set_weight(handle, number)
     if edit songs.get(handle) is some(song) { song.title.add(" {number}") }
     Console.print("{songs.has(handle)} {songs.weight(handle) == number}")
@@ -70,6 +75,7 @@ cp "$scratch/main.stet" src/main.stet
 stet release
 out/main 3 100000000 > actual
 diff - actual <<END
+offered came back, as a weight can't be negative
 true true
 drew song 3 of 1
 true true

@@ -97,6 +97,7 @@ fn Amount.value(self, total: Int, room: Int) -> Int {
 // A u16 picks one of the handles that have been returned, whether or not it's still in use.
 type Step =
   | add(Amount)
+  | offer(Amount)
   | set_weight(u16, Amount)
   | remove(u16)
   | draw(Amount)
@@ -137,6 +138,19 @@ fn Pair.add(edit self, weight: Int) {
   expect actual == expected
 }
 
+fn Pair.offer(edit self, weight: Int) {
+  number = @handles.size
+  expected = refusal_of(() => @model.add(Ball { number, weight }))
+  var twin = copy @real
+  match @real.offer(number, weight) {
+    :added(handle) => {
+      expect expected is none and handle == twin.add(number, weight) and not @handles.has(handle)
+      @handles.push(handle)
+    }
+    :refused(item, refusal) => expect item == number and expected == refusal
+  }
+}
+
 fn Pair.draw(edit self, ticket: Int, fate: Fate) {
   ball = @model.draw(ticket) catch expected {
     expect refusal_of(() => { _ = @real.draw(ticket) }) == expected
@@ -165,6 +179,7 @@ fn Pair.take_step(edit self, step: Step) {
   room = Int(most - total_of(@model.balls()))
   match step {
     :add(weight) => @add(weight.value(total, room))
+    :offer(weight) => @offer(weight.value(total, room))
     :set_weight(pick, amount) => if not @handles.is_empty() {
       number = Int(pick) % @handles.size
       weight = amount.value(total, room)

@@ -1,19 +1,10 @@
 // Adding an item that mustn't be lost if it's refused.
-import urn { Handle, Refusal, Urn }
+import urn { Refusal, Urn }
 
 const most = Int.max_value()
 
 // A prize can't be copied or compared.
 unique type Prize { name: Text }
-
-// This is the README's way, which is to check the weight first.
-type Offered<T: Owned> = added(Handle<T>) | refused(T, Refusal)
-
-fn offer<T: Owned>(edit items: Urn<T>, take item: T, weight: Int) -> Offered<T> {
-  if weight < 0 { return :refused(item, :negative_weight) }
-  if items.total() + items.aside_total() + weight > most { return :refused(item, :total_overflow) }
-  :added(items.add(item, weight) catch _ { panic("the weight was checked") })
-}
 
 test "a refused prize comes back with the refusal, and can be offered again" {
   var prizes = Urn<Prize>.new()
@@ -22,7 +13,7 @@ test "a refused prize comes back with the refusal, and can be offered again" {
 
   var cup = Prize { name: "Cup" }
   for (weight, expected) in [(1, Refusal.total_overflow), (-1, Refusal.negative_weight)] {
-    :refused(returned, refusal) = offer(edit prizes, cup, weight) else panic("it's refused")
+    :refused(returned, refusal) = prizes.offer(cup, weight) else panic("it's refused")
     expect returned.name == "Cup" and refusal == expected
     expect prizes.size() == 1 and prizes.total() == 0
     expect prizes.aside_entries().map(entry => entry.handle) == [gold]
@@ -30,10 +21,10 @@ test "a refused prize comes back with the refusal, and can be offered again" {
   }
 
   prizes.set_weight(gold, most - 1)
-  :added(handle) = offer(edit prizes, cup, 1) else panic("it's accepted")
+  :added(handle) = prizes.offer(cup, 1) else panic("it's accepted")
   expect prizes.size() == 2 and prizes.total() == 1
   expect prizes.draw(0).item.name == "Cup" and prizes.draw(0).handle == handle
-  expect offer(edit prizes, Prize { name: "Pen" }, 0) is :added(_)
+  expect prizes.offer(Prize { name: "Pen" }, 0) is :added(_)
   expect prizes.size() == 3
 }
 
@@ -43,8 +34,8 @@ test "an offer takes the slot and the handle that an add would, even after a ref
   _ = letters.remove(b)
   var twin = copy letters
 
-  :refused(d, :negative_weight) = offer(edit letters, "D", -5) else panic("it's refused")
-  :added(handle) = offer(edit letters, d, 5) else panic("it's accepted")
+  :refused(d, :negative_weight) = letters.offer("D", -5) else panic("it's refused")
+  :added(handle) = letters.offer(d, 5) else panic("it's accepted")
   expect handle == twin.add("D", 5)
   for each_urn in [letters, twin] {
     expect each_urn.entries().map(entry => copy entry.item) == ["A", "D", "C"]
@@ -73,7 +64,7 @@ fn listing(prizes: Urn<Prize>) -> List<List<(Text, Int)>> {
 
 fn offer_or_keep(edit prizes: Urn<Prize>, edit hands: List<Prize>, take prize: Prize, weight: Int) {
   (name, before) = (copy prize.name, listing(prizes))
-  match take offer(edit prizes, prize, weight) {
+  match take prizes.offer(prize, weight) {
     :added(handle) => expect prizes.get(handle)?.name == name and prizes.weight(handle) == weight
     :refused(returned, _) => {
       expect returned.name == name and listing(prizes) == before
