@@ -47,6 +47,7 @@ pub fn walk<T: Owned>(items: Urn<T>, ticket: Int) -> Handle<T>? {
 
 pub type Change<T: Owned> =
   | add(T, Int)
+  | offer(T, Int)
   | set_weight(Handle<T>, Int)
   | overwrite(Handle<T>, T)
   | remove(Handle<T>)
@@ -179,7 +180,8 @@ fn apply_to_both<T: Owned + Copy>(edit items: Urn<T>, edit twin: Urn<T>, change:
   claim items.differs_only_in_line(twin) and twin.aside_count() == 0
 
   match change {
-    :add(item, weight) => {
+    // `offer_matches_add` proves that an offer is the same as an add.
+    :add(item, weight) | :offer(item, weight) => {
       _ = items.add(item, weight) catch _ {}
       _ = twin.add(item, weight) catch _ {}
     }
@@ -238,7 +240,8 @@ fn apply_in_pairs<T: Owned + Copy>(
   claim urn.are_paired(fresh, items, pairs)
 
   match change {
-    :add(item, weight) => {
+    // `offer_matches_add` proves that an offer is the same as an add.
+    :add(item, weight) | :offer(item, weight) => {
       partner = some(items.add(item, weight)) catch _ { none }
       handle = some(fresh.add(item, weight)) catch _ { none }
       if handle is some(key) and partner is some(value) { pairs[key] = value }
@@ -279,6 +282,26 @@ fn apply_in_pairs<T: Owned + Copy>(
     }
     :empty => _ = (items.empty(), fresh.empty())
   }
+}
+
+// An offer has the handle or the refusal that an add to a twin has, and leaves the two urns alike.
+// The twin needs its own copy of each item.
+pub fn offer_matches_add<T: Owned + Copy>(
+  edit items: Urn<T>,
+  item: T,
+  weight: Int,
+) -> ProofOnly<Bool> {
+  claim result
+
+  var twin = copy items
+  offered = items.offer(item, weight)
+  handle = twin.add(item, weight) catch expected {
+    return proof_only(
+      offered is :refused(_, given) and given == expected and identical(items, twin)
+    )
+  }
+
+  proof_only(offered is :added(given) and given == handle and identical(items, twin))
 }
 
 // With no slot vacant, a new item goes after all the others.
@@ -332,6 +355,7 @@ pub fn draw_and_set_aside<T: Owned>(edit items: Urn<T>, ticket: Int) -> (Handle<
 fn apply<T: Owned>(edit items: Urn<T>, take change: Change<T>) {
   match take change {
     :add(item, weight) => _ = items.add(item, weight)
+    :offer(item, weight) => _ = items.offer(item, weight)
     :set_weight(handle, weight) => items.set_weight(handle, weight)
     :overwrite(handle, item) => overwrite(edit items, handle, item)
     :remove(handle) => _ = items.remove(handle)
@@ -354,8 +378,8 @@ pub fn use_each_type() {
   use_every_rule<Int>(() => 0)
   use_every_rule<Text>(() => "")
   use_every_rule<Awkward>(() => Awkward { number: 0.0, tags: Set() })
-  use_twins<Int>()
-  use_twins<Text>()
+  use_twins<Int>(0)
+  use_twins<Text>("")
 }
 
 // Each rule is proved for all arguments, so it doesn't matter which ones it's given here.
@@ -370,7 +394,8 @@ fn use_every_rule<T: Owned>(item: fn() -> T) {
   _ = draw_then_change(edit items, 0, [])
 }
 
-fn use_twins<T: Owned + Copy>() {
+fn use_twins<T: Owned + Copy>(item: T) {
   var items = with_a_twin<T>([], 0).0
   _ = with_a_new_urn(edit items, [], 0)
+  _ = offer_matches_add(edit items, item, 1)
 }
