@@ -14,9 +14,11 @@ if ./player > played 2> log; then exit 1; fi
 [ "$(sort -u played | wc -l)" -eq 20 ]
 grep 'the urn has no weight left' log
 
-# With a seeded generator, nothing panics.
+# With a seeded generator, nothing panics. The `must` line has that proved for any songs and seed.
+echo 'must only panic explicitly' > src/main.stet
 sed 's/Random\.below/rng.below/; s/^  var songs = .*/&, rng = random.new(7)/; s/^import .*/&\nimport random/' \
-  "$scratch/player.stet" > src/main.stet
+  "$scratch/player.stet" >> src/main.stet
+stet prove
 stet build --dev src/main.stet -o player
 ./player > played 2> log || true
 cat log
