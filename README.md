@@ -53,7 +53,32 @@ fn main() {
 }
 ```
 
-It needs more than twenty songs that have weight. With fewer, a draw is refused once they're all aside.
+It needs more than twenty songs that have weight. With twenty or fewer, they're all aside in the end, and the total is 0. What happens then depends on where the tickets come from:
+- `Random.below(0)` returns 0, and the urn refuses the draw with `:no_weight_left`.
+- A seeded generator's `rng.below(0)` panics, before the urn is called. So test the total first:
+
+```stet
+import local/urn { Urn }
+import random
+
+// Sets a song aside and returns its title, or none if no weight is left.
+fn play(edit songs: Urn<Text>, edit rng: random.Rng) -> Text? {
+  if songs.total() == 0 { return none }
+  songs.draw_and_set_aside(rng.below(songs.total()), song => copy song.item)
+}
+
+fn main() {
+  var songs = Urn<Text>.new(), rng = random.new(7)
+  for number in 1..=20 { _ = songs.add("Song {number}", 1 + number % 5) }
+
+  // Each song plays once, and the 21st play finds none.
+  for _ in 0..21 { Console.print(play(edit songs, edit rng) else "No weight is left") }
+
+  // The song that played first can play again.
+  _ = songs.put_back_first()
+  Console.print(play(edit songs, edit rng) else "No weight is left")
+}
+```
 
 demo/main.stet has a biased shuffle and a chemical simulation. To run it: `stet build demo/main.stet -o tmp/demo && tmp/demo`.
 
@@ -86,7 +111,7 @@ In Stet, a call that changes the urn can't return a borrowed item, which is why 
 
 **Emptying** is never refused. The items come out with their own weights, in the order that `entries()` would have if all were put back. The urn then deals tickets as a new one does, so a seeded run repeats, which it may not if you remove the items one by one. It gives all of its memory back, too. Only its handles differ from a new urn's, since it never repeats an old one. An earlier copy keeps its items and its line.
 
-**Tickets.** Each draw takes a uniform random integer from 0 to `total() - 1`. `Random.below(total)` gives one without bias, and so does `rng.below(total)` from `import random`, for a seeded run. Don't use `bits % total`, which favours the first items.
+**Tickets.** Each draw takes a uniform random integer from 0 to `total() - 1`. `Random.below(total)` gives one without bias, and so does `rng.below(total)` from `import random`, for a seeded run. That one panics if the total is 0, so test for that first, as above. Don't use `bits % total`, which favours the first items.
 
 **Handles.** A handle finds nothing once its item is removed, even after the slot is reused or the urn is emptied and filled again. Use it only with the urn that it came from, or a later copy: in another urn it may find some other item.
 

@@ -1,7 +1,8 @@
 // An urn that draws items in exact proportion to their integer weights.
 //
 // The urn has no randomness of its own. For each draw the caller supplies a ticket, which is a
-// uniform random integer from 0 to `total() - 1`, as `Random.below(urn.total())` returns.
+// uniform random integer from 0 to `total() - 1`, as `Random.below(urn.total())` returns. A seeded
+// generator's `below` panics if the total is 0, so test for that before you ask it for a ticket.
 
 pub module
 

@@ -5,21 +5,19 @@ set -eu
 
 . test/helpers/app.sh
 
-example 2 | sed 's/1\.\.=50/1..=20/' > "$scratch/player.stet"
-
-# With Random.below, the 21st draw is refused.
-cp "$scratch/player.stet" src/main.stet
+# With Random.below, each song plays once, and the 21st draw is refused.
+example 2 | sed 's/1\.\.=50/1..=20/' > src/main.stet
 stet build --dev src/main.stet -o player
 if ./player > played 2> log; then exit 1; fi
-[ "$(sort -u played | wc -l)" -eq 20 ]
+seq -f 'Song %g' 20 | sort > songs
+sort played | diff songs -
 grep 'the urn has no weight left' log
 
 # With a seeded generator, nothing panics. The `must` line has that proved for any songs and seed.
-echo 'must only panic explicitly' > src/main.stet
-sed 's/Random\.below/rng.below/; s/^  var songs = .*/&, rng = random.new(7)/; s/^import .*/&\nimport random/' \
-  "$scratch/player.stet" >> src/main.stet
+{ echo 'must only panic explicitly'; example 3; } > src/main.stet
 stet prove
 stet build --dev src/main.stet -o player
-./player > played 2> log || true
-cat log
-grep 'the urn has no weight left' log
+./player > played
+head -n 20 played | sort | diff songs -
+{ echo 'No weight is left'; head -n 1 played; } > expected
+tail -n +21 played | diff expected -
