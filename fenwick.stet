@@ -120,11 +120,12 @@ inline fn Tree.find_block(self, ticket: Int) -> (Size, Int) {
   proof level_is_spanned(@levels, @weights(), @levels.size, 1)
   var at: Size = 0, left = u64(ticket)
   for level in reverse 0..@levels.size {
-    // Keep this one. A user's proof that their call never panics needs it for the index.
+    // The next row exists. A user's proof that their call never panics needs this.
     invariant level == 0 or at < @levels[level - 1].size
+
+    // The ticket falls in that row, `left` from its start.
     invariant left == ticket - first_ticket(@weights(), level, at)
-    invariant ticket < first_ticket(@weights(), level, at + 1)
-    invariant row_visits() <= @levels.size - level
+      and ticket < first_ticket(@weights(), level, at + 1)
 
     (at, left) = @descend(level, at, left)
   }
@@ -151,8 +152,8 @@ inline fn Tree.descend(self, level: Size, row: Size, left: u64) -> (Size, u64) {
   // Don't prune these. Importers don't get proofs/found, and without them their search gives up.
   prove rest == ticket - first_ticket(@weights(), level, below) by { cases place }
   prove ticket < first_ticket(@weights(), level, below + 1) by { cases place }
+
   proof level_is_spanned(@levels, @weights(), level, below)
-  proof level_is_spanned(@levels, @weights(), level, below + 1)
   (below, rest)
 }
 

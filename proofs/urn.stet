@@ -13,6 +13,7 @@ internal proof fn tickets_match<T: Owned>(one: Urn<T>, other: Urn<T>) {
     prove one.slot(handle) == other.slot(handle) and one.weight(handle) == other.weight(handle)
   }
 
+  // So the two trees have the same weights.
   prove one.tree.weights() == other.tree.weights()
 }
 
