@@ -21,8 +21,8 @@ None.
 7. Every call that gives me an item's handle gives one equal to the handle that I got when I added
    it, and to no other item's from that urn, past or present, even if I've emptied it in between.
 8. Whatever the package's examples and tests show a user doing works in a separate program that
-   imports it, and that program can be released, whether it adds the urn from its folder or from a
-   published copy, trusted or not.
+   imports it, and that program can be released. What the examples show can be released whether I
+   add the urn from its folder or from a published copy, trusted or not.
 9. My items keep their order through every change, and a new one takes the slot that was freed
    last since the urn was made or emptied, or else goes at the end. So the same calls and tickets
    always give me the same draws.
@@ -41,8 +41,6 @@ None.
     offer is accepted or refused just as an add would be, for the same reason or with the same handle.
 
 ## Other rules
-- I can release a function that claims never to panic and makes any of the calls that never do, one
-  after another, unless I trust a published copy.
 - Equal items that are added separately are separate entries, each with its own handle and weight.
 - An urn that never sets anything aside pays next to nothing for the line, in time or in memory.
 - If the function that I give `draw_and_set_aside` fails, the item isn't set aside.

@@ -149,6 +149,8 @@ fn main() {
 
 **Panics.** `stet add` says that the package has guards that could panic. The claims below rule those out, but a program that says `must not panic` is refused all the same. `must only panic explicitly` works. So does a `claim never panics` on your own function, such as one that reweights and then draws. Your first release then proves the urn's code again, which takes about a minute. Leave `add` and `offer` out of that function, since they panic if the urn runs out of handles.
 
+**Trusting the urn.** Every example here can be released whether you add the urn from its folder or from a published copy, and whether you mark it `trusted` or not. But if it's both published and trusted, your release can't prove things that rest on a draw. It refuses a `claim never panics` around one, or a claim about what one returns, and says that the urn's claims aren't proved. Take the mark off, or add the folder. The urn needs no permissions, so it runs the same.
+
 ## Speed
 Nanoseconds a call on one machine, with random tickets and handles, from bench/main.stet:
 
@@ -171,6 +173,7 @@ After some two billion reuses, a slot's handles are looked up in a hash map, whi
 - Across all tickets, an item that's aside is never drawn, and every other item is drawn exactly as many times as it weighs, so one that weighs zero never is.
 - Every draw agrees with walking through `entries()` and subtracting weights from the ticket. `entries()` lists just the items in the urn that aren't aside, and their weights add up to `total()`.
 - A draw is refused exactly when its ticket is out of range, as every ticket is when no weight is left. A change is refused exactly when its weight is negative, it would take all the weights together past the limit, or its item isn't there. So putting back an item that's in the urn is never refused. A refusal changes nothing, in the urn or in its line.
+- `offer` is refused exactly when `add` would be, for the same reason, and then gives back the very item and changes nothing. Otherwise the item is in the urn, as after an `add`. The handle and the urn are identical to those that `add` gives. Below, an add includes an offer.
 - A refused call gives the `Refusal` that the table above says, and the first there if several apply.
 - Adding, reweighting or removing an item, or editing it through `get`, does that, and leaves every other item and its weight as they were.
 - Tickets are dealt in the order of the slots, and `entries()` is in that order too. An item keeps its slot until it's removed, so none ever overtakes another. A new item takes the slot that was freed last, or else goes after all the others.
@@ -188,7 +191,7 @@ After some two billion reuses, a slot's handles are looked up in a hash map, whi
 The public claims are in urn.stet, and the rules that span several calls are in proved.stet.
 
 **Where the proofs stop**
-- *Types of item.* `stet prove` checks the claims for urns of Int, of Text, and of a type that can't be copied and needn't equal itself. slow/any_item.sh proves them for any type, as `stet publish` does. That takes a few minutes, so CI doesn't run it. Run it after you change the code or a claim. The two rules that compare one urn with another are only proved for items that can be copied.
+- *Types of item.* `stet prove` checks the claims for urns of Int, of Text, and of a type that can't be copied and needn't equal itself. slow/any_item.sh proves them for any type, as `stet publish` does. That takes about ten minutes, so CI doesn't run it. Run it after you change the code or a claim. The three rules that compare one urn with another, of which `offer`'s identical handle and urn is one, are only proved for items that can be copied.
 - *Logarithmic time.* The bound counts visits, and not instructions. It doesn't say that a visit takes constant time, or limit the work outside rows and blocks, such as looking up a handle, freeing a slot or keeping the line. Those are only tested, as is the time that `put_all_back`, `aside_entries` and `empty` take. A visit is a call that `row_visits` or `block_visits` lists, so a new way into rows.stet or blocks.stet has to be added there. test/visits.sh checks that no method is left out.
 - *Your function.* The claims that `draw_and_set_aside` ends, doesn't panic, keeps to its visits and has `draw`'s answer and refusals are proved for a `use` that just returns the handle and the weight. That `use` gets the right item is only tested.
 - *Size.* The claims suppose that memory doesn't run out. Running out of handles takes more than 2^63 adds, but no claim says so. It's checked at run time.
@@ -197,8 +200,11 @@ The public claims are in urn.stet, and the rules that span several calls are in 
 - test/work.sh counts all the work of `add`, `remove`, `draw`, `set_weight` and `draw_and_remove`, of setting one item aside or putting it back, and of the questions about the line, with a thousand slots and with a million, and checks that its average grows no faster than the tree's depth.
 - test/samples.stet takes 100,000 samples of five from a million items in under ten seconds, both before and after all of them have waited in line.
 - test/emptying.stet checks that thirty urns that have each held a million items and been emptied take less than twice the peak memory of one, and the same for smaller ones with reused slots, heavy weights and a line. It also puts three items in an urn that once held a million, and empties it, 100,000 times in under ten seconds.
-- tests/ has examples, which include handles as keys of maps and sets, a copy's line and a copy of an urn that's then emptied, and compares the whole urn and its line with plain lists. tests/large.tests does that for some 17,500 items, with four levels, heavy blocks and reused slots in one urn, but nothing aside.
+- tests/ has examples, which include handles as keys of maps and sets, a copy's line and a copy of an urn that's then emptied, and compares the whole urn and its line with plain lists. It also counts prizes that can't be copied, through runs of offers and other changes. tests/large.tests does that for some 17,500 items, with four levels, heavy blocks and reused slots in one urn, but nothing aside.
 - fenwick.tests compares the tree with a textbook one, and test/load.sh checks that an optimized build makes the same draws as that did.
-- test/importer.sh runs the tests in tests/ and the examples in a separate program that imports the package, and checks that such a program can't make up a handle or alter one. It releases this page's examples, and test/release.sh releases a program that makes every call and has claims of its own. slow/never_panics.sh adds a `claim never panics` around `draw_and_remove`. That takes over a minute, so CI doesn't run it. Run it after you change the code or a proof.
+- test/importer.sh runs the tests in tests/ and the examples in a separate program that imports the package, and checks that such a program can't make up a handle or alter one. It releases this page's examples.
+- test/release.sh releases a program that makes every call, with claims of its own, and checks that without them it has none of the urn's to prove.
+- test/seeded.sh runs the player out of songs with each source of tickets, and proves that the seeded example's own code can't panic.
+- CI doesn't run the scripts in slow/, which release programs with no proofs saved. Run them after you change the code or a proof. slow/each_way.sh publishes the urn, and releases this page's examples and the demo (slow/examples.sh) from the folder and the published copy, trusted and not. Wherever it's allowed, it also releases steps that change the urn, draw and claim never to panic (slow/steps.sh). slow/pairs.sh claims that of every change but an add, followed by every other call, and slow/never_panics.sh claims it beside other claims.
 
 Time and memory are only measured. Nothing can check that your tickets are uniform.

@@ -1,6 +1,6 @@
 #!/bin/sh
 # Proves every claim for any type of item, where `stet prove` only covers the types that are used
-# here. Publishing does that, so this publishes to a scratch folder. It takes a few minutes.
+# here. Publishing does that, so this publishes to a scratch folder. It takes ten minutes.
 # An argument, if there is one, is a folder to publish to instead.
 set -eu
 

@@ -13,5 +13,8 @@ for URN_HOST in "$host" ''; do
     export URN_HOST URN_MARK
     echo "From ${URN_HOST:-its folder}, ${URN_MARK:-not trusted}:"
     sh slow/examples.sh
+
+    # The README says that a program which trusts a published copy can't have claims like these.
+    if [ -z "$URN_HOST" ] || [ -z "$URN_MARK" ]; then sh slow/steps.sh; fi
   done
 done
