@@ -149,7 +149,7 @@ fn main() {
 
 **Panics.** `stet add` says that the package has guards that could panic. The claims below rule those out, but a program that says `must not panic` is refused all the same. `must only panic explicitly` works. So does a `claim never panics` on your own function, such as one that reweights and then draws. Your first release then proves the urn's code again, which takes about a minute. Leave `add` and `offer` out of that function, since they panic if the urn runs out of handles.
 
-**Trusting the urn.** Every example here can be released whether you add the urn from its folder or from a published copy, and whether you mark it `trusted` or not. But if it's both published and trusted, your release can't prove things that rest on a draw. It refuses a `claim never panics` around one, or a claim about what one returns, and says that the urn's claims aren't proved. Take the mark off, or add the folder. The urn needs no permissions, so it runs the same.
+**Trusting the urn.** Every example here can be released whether you add the urn from its folder or from a published copy, and whether you mark it `trusted` or not. But if it's both published and trusted, a claim of your own that rests on the urn's can be refused, though it's true. That happens to a `claim never panics` around `set_weight` or a draw, and to a claim about what `add` or a draw does. Take the mark off, or add the folder, and those are released. The urn needs no permissions, so it runs the same. Claims that don't rest on the urn aren't affected.
 
 ## Speed
 Nanoseconds a call on one machine, with random tickets and handles, from bench/main.stet:

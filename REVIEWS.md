@@ -1,4 +1,5 @@
 # Reviews
+Both bugs below have since been mended, and the points for the owner are settled. README.md gives the limits that remain.
 
 ## 2027-01-07, at 7fa48df
 The code is as it was in the review below, so I looked elsewhere: at other kinds of build, other kinds of program, and a published copy. I found no wrong draw, lost item or slow call, and no panic in the urn. There's one more small bug in releasing a program, and the bug below is still open.
