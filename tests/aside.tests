@@ -1,23 +1,7 @@
 // Setting items aside, and putting them back.
 import random
-import urn { Entry, Handle, Urn }
-
-const most = Int.max_value()
-
-// What each ticket draws, in order.
-fn winners(letters: Urn<Text>) -> Text {
-  var out = ""
-  for ticket in 0..letters.total() { out.add(letters.draw(ticket).item) }
-  out
-}
-
-fn shown(entries: [Entry<Text>]) -> Text {
-  entries.map(entry => "{entry.item}{entry.weight}").join(" ")
-}
-
-fn add_four(edit letters: Urn<Text>) -> [Handle<Text>; 4] {
-  [letters.add("A", 3), letters.add("B", 2), letters.add("C", 0), letters.add("D", 4)]
-}
+import urn { Urn }
+import ./helpers { Prize, add_four, entries_text, most, winners }
 
 test "an item that's aside stays in the urn, but gets no tickets until it's put back" {
   var letters = Urn<Text>.new()
@@ -25,7 +9,7 @@ test "an item that's aside stays in the urn, but gets no tickets until it's put 
   letters.set_aside(b)
   expect letters.total() == 7 and letters.size() == 4
   expect letters.is_aside(b) and letters.aside_count() == 1 and letters.aside_total() == 2
-  expect shown(letters.entries()) == "A3 C0 D4" and winners(letters) == "AAADDDD"
+  expect entries_text(letters.entries()) == "A3 C0 D4" and winners(letters) == "AAADDDD"
   expect letters.draw(7) fails :ticket_out_of_range
   expect letters.has(b) and letters.get(b) == "B" and letters.weight(b) == 2
   for _ in 0..2 {
@@ -69,17 +53,17 @@ test "the line keeps its order through draws, new weights, adds and removals" {
   letters.put_back(b)
 
   for (ticket, handle, entry) in [(5, d, "D4"), (0, a, "A3"), (1, b, "B2")] {
-    answer = letters.draw_and_set_aside(ticket, drawn => (drawn.handle, shown([drawn])))
+    answer = letters.draw_and_set_aside(ticket, drawn => (drawn.handle, entries_text([drawn])))
     expect answer == (handle, entry)
   }
 
   expect letters.draw_and_set_aside(0, drawn => drawn.handle) fails :no_weight_left
-  expect shown(letters.aside_entries()) == "D4 A3 B2"
+  expect entries_text(letters.aside_entries()) == "D4 A3 B2"
   letters.set_aside(d)
   expect letters.aside_entries().map(entry => entry.handle) == [a, b, d]
   expect letters.put_back_first() == a and letters.total() == 3
   letters.put_all_back()
-  expect letters.total() == 9 and shown(letters.entries()) == "A3 B2 C0 D4"
+  expect letters.total() == 9 and entries_text(letters.entries()) == "A3 B2 C0 D4"
   expect letters.put_back_first() is none
 
   // An item that weighs zero can wait, and comes back with its new weight.
@@ -87,7 +71,7 @@ test "the line keeps its order through draws, new weights, adds and removals" {
   letters.set_aside(a)
   letters.set_weight(c, 5)
   expect letters.total() == 6
-  expect shown(letters.aside_entries()) == "C5 A3" and letters.aside_total() == 8
+  expect entries_text(letters.aside_entries()) == "C5 A3" and letters.aside_total() == 8
   expect letters.put_back_first() == c
   expect letters.total() == 11 and winners(letters) == "BBCCCCCDDDD"
 
@@ -97,14 +81,14 @@ test "the line keeps its order through draws, new weights, adds and removals" {
   _ = letters.add("E", 1)
   expect letters.remove(b) is some(removed) and removed.item == "B" and removed.weight == 2
   expect letters.total() == 6
-  expect shown(letters.aside_entries()) == "A3 D4" and letters.aside_total() == 7
+  expect entries_text(letters.aside_entries()) == "A3 D4" and letters.aside_total() == 7
   f = letters.add("F", 6)
-  expect shown(letters.entries()) == "F6 C5 E1"
+  expect entries_text(letters.entries()) == "F6 C5 E1"
   expect not letters.is_aside(f) and not letters.is_aside(b)
   expect letters.set_aside(b) fails :no_such_item
   expect letters.put_back(b) fails :no_such_item
   letters.put_all_back()
-  expect shown(letters.entries()) == "A3 F6 C5 D4 E1" and letters.total() == 19
+  expect entries_text(letters.entries()) == "A3 F6 C5 D4 E1" and letters.total() == 19
 }
 
 test "a player doesn't repeat its last two songs, and a copy's line goes its own way" {
@@ -124,13 +108,9 @@ test "a player doesn't repeat its last two songs, and a copy's line goes its own
   expect songs.aside_entries().map(entry => entry.item) == [3, 5] and songs.total() == 7
 }
 
-unique type Prize { name: Text, value: fn(Int) -> Int }
-
-fn doubled(n: Int) -> Int { 2 * n }
-
 test "an item that can't be copied or compared can be edited while it's aside" {
   var prizes = Urn<Prize>.new()
-  handle = prizes.add(Prize { name: "bicycle", value: doubled }, 2)
+  handle = prizes.add(Prize("bicycle"), 2)
   expect prizes.draw_and_set_aside(1, drawn => drawn.item.name == "bicycle")
   if edit prizes.get(handle) is some(prize) { prize.name = "tandem" }
   expect prizes.aside_entries()[0].item.name == "tandem"
@@ -154,7 +134,7 @@ test "an item isn't set aside if the function that's given it fails" {
   // Its failure may be another urn's refusal.
   _ = full.add("X", most)
   expect letters.draw_and_set_aside(0, drawn => full.add(drawn.item, 1)) fails :total_overflow
-  expect shown(letters.aside_entries()) == "A3" and winners(letters) == "BBDDDD"
+  expect entries_text(letters.aside_entries()) == "A3" and winners(letters) == "BBDDDD"
 }
 
 test "five distinct items can be kept, and then the urn is as it was" (seed: Int) {

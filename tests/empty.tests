@@ -1,29 +1,13 @@
 // Emptying the urn, and starting afresh.
-import urn { Handle, Removed, Urn }
-
-const most = Int.max_value()
-
-// What each ticket draws, in order.
-fn winners(letters: Urn<Text>) -> Text {
-  List.filled_by(letters.total(), ticket => copy letters.draw(ticket).item).join("")
-}
-
-fn listing(letters: Urn<Text>) -> Text { letters.entries().map(entry => copy entry.item).join("") }
-
-fn shown(removed: [Removed<Text>]) -> Text {
-  removed.map(each => "{each.item}{each.weight}").join(" ")
-}
-
-fn add_four(edit letters: Urn<Text>) -> [Handle<Text>; 4] {
-  [letters.add("A", 3), letters.add("B", 2), letters.add("C", 0), letters.add("D", 4)]
-}
+import urn { Handle, Urn }
+import ./helpers { Prize, add_four, entries_text, most, removed_text, winners }
 
 test "emptying returns every item with its handle and its weight, and leaves none" {
   var letters = Urn<Text>.new()
   expect letters.empty().is_empty()
   handles = add_four(edit letters)
   removed = letters.empty()
-  expect shown(removed) == "A3 B2 C0 D4" and removed.map(each => each.handle) == handles
+  expect removed_text(removed) == "A3 B2 C0 D4" and removed.map(each => each.handle) == handles
   expect letters.size() == 0 and letters.total() == 0 and letters.entries().is_empty()
   expect letters.draw(0) fails :no_weight_left
   expect letters.empty().is_empty()
@@ -39,7 +23,7 @@ test "items that are aside come out in their places, and the freed slots are for
   letters.set_weight(d, 6)
   _ = letters.remove(c)
   removed = letters.empty()
-  expect shown(removed) == "A3 E5 D6" and removed.map(each => each.handle) == [a, e, d]
+  expect removed_text(removed) == "A3 E5 D6" and removed.map(each => each.handle) == [a, e, d]
   expect letters.aside_count() == 0 and letters.aside_total() == 0
   expect letters.aside_entries().is_empty() and letters.put_back_first() is none
 
@@ -49,11 +33,12 @@ test "items that are aside come out in their places, and the freed slots are for
     letters.add("R", 3),
     letters.add("S", 4),
   ]
-  expect listing(letters) == "PQRS" and letters.total() == 10 and letters.aside_count() == 0
+  expect entries_text(letters.entries()) == "P1 Q2 R3 S4"
+  expect letters.total() == 10 and letters.aside_count() == 0
   expect winners(letters) == "PQQRRRSSSS"
   _ = letters.remove(q)
   _ = letters.add("T", 1)
-  expect listing(letters) == "PTRS" and letters.total() == 9
+  expect entries_text(letters.entries()) == "P1 T1 R3 S4" and letters.total() == 9
 }
 
 test "emptying makes room for the largest total again" {
@@ -61,7 +46,7 @@ test "emptying makes room for the largest total again" {
   x = letters.add("X", most - 1)
   _ = letters.add("Y", 1)
   letters.set_aside(x)
-  expect shown(letters.empty()) == "X{most - 1} Y1"
+  expect removed_text(letters.empty()) == "X{most - 1} Y1"
   _ = letters.add("Z", most)
   expect letters.draw(most - 1).item == "Z"
 }
@@ -75,17 +60,13 @@ test "an earlier copy keeps its items and its line" {
   _ = letters.empty()
   expect earlier.size() == 2 and earlier.total() == 3
   expect earlier.aside_entries().map(entry => (entry.handle, copy entry.item)) == [(b, "B")]
-  expect shown(earlier.empty()) == "A3 B2"
+  expect removed_text(earlier.empty()) == "A3 B2"
 }
-
-unique type Prize { name: Text, value: fn(Int) -> Int }
-
-fn doubled(n: Int) -> Int { 2 * n }
 
 test "items that can't be copied or compared come out, and can go in again" {
   var prizes = Urn<Prize>.new()
-  handle = prizes.add(Prize { name: "bicycle", value: doubled }, 2)
-  _ = prizes.add(Prize { name: "kite", value: doubled }, 0)
+  handle = prizes.add(Prize("bicycle"), 2)
+  _ = prizes.add(Prize("kite"), 0)
   if edit prizes.get(handle) is some(prize) { prize.name = "tandem" }
   prizes.set_aside(handle)
   var removed = prizes.empty()
@@ -110,7 +91,7 @@ test "a handle from before an emptying never reaches a later item" {
       expect letters.set_aside(handle) fails :no_such_item
     }
 
-    expect shown(letters.empty()) == "A3 B2 C0 D4"
+    expect removed_text(letters.empty()) == "A3 B2 C0 D4"
     spent.extend(handles)
   }
 }

@@ -1,14 +1,6 @@
 // The calls, as a user makes them. test/importer.sh also runs this folder in a separate program.
 import urn { Refusal, Urn }
-
-const most = Int.max_value()
-
-// What each ticket draws, in order.
-fn winners(letters: Urn<Text>) -> Text {
-  var out = ""
-  for ticket in 0..letters.total() { out.add(letters.draw(ticket).item) }
-  out
-}
+import ./helpers { Prize, most, winners }
 
 test "each item wins as many tickets as it weighs" {
   var letters = Urn<Text>.new()
@@ -154,11 +146,9 @@ test "every item can be reweighted in one loop" {
   expect winners(letters) == "aabb"
 }
 
-unique type Prize { name: Text }
-
 test "an item needn't be one that can be copied" {
   var prizes = Urn<Prize>.new()
-  _ = prizes.add(Prize { name: "bicycle" }, 1)
+  _ = prizes.add(Prize("bicycle"), 1)
   expect prizes.draw(0).item.name == "bicycle" and prizes.entries().size == 1
   expect prizes.draw_and_remove(0).item.name == "bicycle"
 }

@@ -1,5 +1,6 @@
 // Telling items apart by their handles.
 import urn { Handle, Urn }
+import ./helpers { Prize }
 
 test "equal items are told apart, through reweighting, removal, a reused slot and a copy" {
   var letters = Urn<Text>.new()
@@ -26,11 +27,9 @@ test "equal items are told apart, through reweighting, removal, a reused slot an
   expect letters.has(third) and not later.has(third)
 }
 
-unique type Prize { name: Text }
-
 test "a handle is a key, even if its item can't be copied or compared" {
   var prizes = Urn<Prize>.new(), values = Map<Handle<Prize>, Int>()
-  values[prizes.add(Prize { name: "bicycle" }, 1)] = 7
+  values[prizes.add(Prize("bicycle"), 1)] = 7
   expect values.get(prizes.draw(0).handle) == 7
 }
 

@@ -2,8 +2,7 @@
 // once. The model in model.tests is too slow for that, since it's copied at every change.
 import random
 import urn { Handle, Urn }
-
-const most = Int.max_value()
+import ./helpers { most }
 
 // A weight of this or more makes its block of 32 heavy.
 const heavy = 1 << 26

@@ -1,8 +1,7 @@
 // Compares the urn with a plain list that's walked from the start.
 import random
 import urn { Handle, Refusal, Urn }
-
-const most = Int.max_value()
+import ./helpers { most }
 
 // Items are numbered as they're added, and a number is never used again.
 data Ball { number: Int, weight: Int }

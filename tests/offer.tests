@@ -1,17 +1,13 @@
 // Adding an item that mustn't be lost if it's refused.
 import urn { Refusal, Urn }
-
-const most = Int.max_value()
-
-// A prize can't be copied or compared.
-unique type Prize { name: Text }
+import ./helpers { Prize, most }
 
 test "a refused prize comes back with the refusal, and can be offered again" {
   var prizes = Urn<Prize>.new()
-  gold = prizes.add(Prize { name: "Gold" }, most)
+  gold = prizes.add(Prize("Gold"), most)
   prizes.set_aside(gold)
 
-  var cup = Prize { name: "Cup" }
+  var cup = Prize("Cup")
   for (weight, expected) in [(1, Refusal.total_overflow), (-1, Refusal.negative_weight)] {
     :refused(returned, refusal) = prizes.offer(cup, weight) else panic("it's refused")
     expect returned.name == "Cup" and refusal == expected
@@ -24,7 +20,7 @@ test "a refused prize comes back with the refusal, and can be offered again" {
   :added(handle) = prizes.offer(cup, 1) else panic("it's accepted")
   expect prizes.size() == 2 and prizes.total() == 1
   expect prizes.draw(0).item.name == "Cup" and prizes.draw(0).handle == handle
-  expect prizes.offer(Prize { name: "Pen" }, 0) is :added(_)
+  expect prizes.offer(Prize("Pen"), 0) is :added(_)
   expect prizes.size() == 3
 }
 
@@ -56,18 +52,18 @@ fn Weight.value(self) -> Int {
 type Turn = offer_new(Weight) | offer_again(Weight) | set_aside | put_back | take_out | empty
 
 // The names and weights of the prizes that have tickets, and then of those in line.
-fn listing(prizes: Urn<Prize>) -> List<List<(Text, Int)>> {
+fn names_and_weights(prizes: Urn<Prize>) -> List<List<(Text, Int)>> {
   [prizes.entries(), prizes.aside_entries()].map(
     entries => entries.map(entry => (copy entry.item.name, entry.weight))
   )
 }
 
 fn offer_or_keep(edit prizes: Urn<Prize>, edit hands: List<Prize>, take prize: Prize, weight: Int) {
-  (name, before) = (copy prize.name, listing(prizes))
+  (name, before) = (copy prize.name, names_and_weights(prizes))
   match take prizes.offer(prize, weight) {
     :added(handle) => expect prizes.get(handle)?.name == name and prizes.weight(handle) == weight
     :refused(returned, _) => {
-      expect returned.name == name and listing(prizes) == before
+      expect returned.name == name and names_and_weights(prizes) == before
       hands.push(returned)
     }
   }
@@ -79,7 +75,7 @@ test "every prize is either in the urn or in my hands, and never both" (turns: L
     match turn {
       :offer_new(weight) => {
         made.push("prize {at}")
-        offer_or_keep(edit prizes, edit hands, Prize { name: "prize {at}" }, weight.value())
+        offer_or_keep(edit prizes, edit hands, Prize("prize {at}"), weight.value())
       }
       :offer_again(weight) => if hands.pop() is some(prize) {
         offer_or_keep(edit prizes, edit hands, prize, weight.value())
@@ -92,7 +88,7 @@ test "every prize is either in the urn or in my hands, and never both" (turns: L
       :empty => for removed in take prizes.empty() { hands.push(take removed.item) }
     }
 
-    in_urn = listing(prizes).flat_map(entries => entries.map(entry => copy entry.0))
+    in_urn = names_and_weights(prizes).flat_map(entries => entries.map(entry => copy entry.0))
     expect (in_urn + hands.map(prize => copy prize.name)).sorted() == made.sorted()
   }
 }
