@@ -173,36 +173,44 @@ fn Pair.draw(edit self, ticket: Int, fate: Fate) {
   }
 }
 
+fn Pair.set_weight(edit self, number: Int, weight: Int) {
+  expected = refusal_of(() => @model.set_weight(number, weight))
+  expect refusal_of(() => @real.set_weight(@handles[number], weight)) == expected
+}
+
+fn Pair.remove(edit self, number: Int) {
+  removed = @real.remove(@handles[number])
+  expect removed.map(it => Ball { number: it.item, weight: it.weight }) == @model.remove(number)
+}
+
+fn Pair.set_aside(edit self, number: Int) {
+  expected = refusal_of(() => @model.set_aside(number))
+  expect refusal_of(() => @real.set_aside(@handles[number])) == expected
+}
+
+fn Pair.put_back(edit self, number: Int) {
+  expected = refusal_of(() => @model.put_back(number))
+  expect refusal_of(() => @real.put_back(@handles[number])) == expected
+}
+
+// The number of the item that a step picks, or none if no item has been added yet.
+fn Pair.picked(self, pick: u16) -> Int? {
+  if @handles.is_empty() { none } else { Int(pick) % @handles.size }
+}
+
 fn Pair.take_step(edit self, step: Step) {
   total = @real.total()
   room = Int(most - total_of(@model.balls()))
   match step {
     :add(weight) => @add(weight.value(total, room))
     :offer(weight) => @offer(weight.value(total, room))
-    :set_weight(pick, amount) => if not @handles.is_empty() {
-      number = Int(pick) % @handles.size
-      weight = amount.value(total, room)
-      expected = refusal_of(() => @model.set_weight(number, weight))
-      expect refusal_of(() => @real.set_weight(@handles[number], weight)) == expected
-    }
-    :remove(pick) => if not @handles.is_empty() {
-      number = Int(pick) % @handles.size
-      removed = @real.remove(@handles[number])
-      expect removed.map(it => Ball { number: it.item, weight: it.weight }) == @model.remove(number)
-    }
+    :set_weight(pick, weight) => @set_weight(@picked(pick) else return, weight.value(total, room))
+    :remove(pick) => @remove(@picked(pick) else return)
     :draw(ticket) => @draw(ticket.value(total, room), :stays)
     :draw_and_remove(ticket) => @draw(ticket.value(total, room), :removed)
     :draw_and_set_aside(ticket) => @draw(ticket.value(total, room), :set_aside)
-    :set_aside(pick) => if not @handles.is_empty() {
-      number = Int(pick) % @handles.size
-      expected = refusal_of(() => @model.set_aside(number))
-      expect refusal_of(() => @real.set_aside(@handles[number])) == expected
-    }
-    :put_back(pick) => if not @handles.is_empty() {
-      number = Int(pick) % @handles.size
-      expected = refusal_of(() => @model.put_back(number))
-      expect refusal_of(() => @real.put_back(@handles[number])) == expected
-    }
+    :set_aside(pick) => @set_aside(@picked(pick) else return)
+    :put_back(pick) => @put_back(@picked(pick) else return)
     :put_back_first => {
       expected = if @model.line.is_empty() { none } else { some(@handles[@model.line.remove(0)]) }
       expect @real.put_back_first() == expected
@@ -249,20 +257,43 @@ test "the urn agrees with a plain list after every step" (steps: List<Step>) {
   }
 }
 
-// Generated lists of steps are short, so this run builds a deeper tree.
+// Generated lists of steps are short, so the runs below choose their own. A mix says how often they
+// take each kind of step, compared with the others.
+type Mix {
+  add: Size,
+  set_weight: Size = 1,
+  remove: Size = 1,
+  draw_and_remove: Size = 1,
+  draw_and_set_aside: Size = 0,
+  put_back: Size = 0,
+  put_back_first: Size = 0,
+  set_aside: Size = 0,
+
+  // One weight in this many is large enough to make its block heavy.
+  heavy_one_in: Int? = none,
+}
+
+fn Pair.take_random_steps(edit self, count: Int, mix: Mix, edit rng: random.Rng) {
+  for _ in 0..count {
+    is_heavy = mix.heavy_one_in is some(rarity) and rng.below(rarity) == 0
+    weight = Amount.exactly(if is_heavy { 1 << 40 } else { rng.below(6) })
+    pick = u16(rng.below(1 << 16))
+    ticket = Amount.exactly(rng.below(@real.total() + 1))
+    steps = List.filled(mix.add, Step.add(weight))
+      + List.filled(mix.set_weight, Step.set_weight(pick, weight))
+      + List.filled(mix.remove, Step.remove(pick))
+      + List.filled(mix.draw_and_remove, Step.draw_and_remove(ticket))
+      + List.filled(mix.draw_and_set_aside, Step.draw_and_set_aside(ticket))
+      + List.filled(mix.put_back, Step.put_back(pick))
+      + List.filled(mix.put_back_first, Step.put_back_first)
+      + List.filled(mix.set_aside, Step.set_aside(pick))
+    @take_step(steps[rng.below(steps.size)])
+  }
+}
+
 test "after a long run, each item wins exactly as many tickets as it weighs" {
   var pair = Pair {}, rng = random.new(each(1, 2))
-  for _ in 0..1500 {
-    weight = Amount.exactly(rng.below(6))
-    pick = u16(rng.below(1 << 16))
-    pair.take_step(match rng.below(8) {
-      0..=3 => :add(weight)
-      4 | 5 => :set_weight(pick, weight)
-      6 => :remove(pick)
-      else => :draw_and_remove(:exactly(rng.below(pair.real.total() + 1)))
-    })
-  }
-
+  pair.take_random_steps(1500, Mix { add: 4, set_weight: 2 }, edit rng)
   pair.expect_same()
   expect pair.real.size() > 256
   var wins = List.filled(pair.handles.size, 0)
@@ -272,23 +303,18 @@ test "after a long run, each item wins exactly as many tickets as it weighs" {
 
 test "a long line agrees with a plain list, while its items are reweighted and removed" {
   var pair = Pair {}, rng = random.new(each(1, 2))
-  for step in 1..=1500 {
-    // Some weights are large enough to make their blocks heavy.
-    weight = Amount.exactly(if rng.below(100) == 0 { 1 << 40 } else { rng.below(6) })
-    pick = u16(rng.below(1 << 16))
-    ticket = Amount.exactly(rng.below(pair.real.total() + 1))
-    pair.take_step(match rng.below(14) {
-      0..=4 => :add(weight)
-      5 => :set_weight(pick, weight)
-      6 => :remove(pick)
-      7 => :draw_and_remove(ticket)
-      8 => :draw_and_set_aside(ticket)
-      9 => :put_back(pick)
-      10 => :put_back_first
-      else => :set_aside(pick)
-    })
+  mix = Mix {
+    add: 5,
+    draw_and_set_aside: 1,
+    put_back: 1,
+    put_back_first: 1,
+    set_aside: 3,
+    heavy_one_in: 100,
+  }
 
-    if step % 100 == 0 { pair.expect_same() }
+  for _ in 0..15 {
+    pair.take_random_steps(100, mix, edit rng)
+    pair.expect_same()
   }
 
   expect pair.real.size() > 256 and pair.real.aside_count() > 64
@@ -298,20 +324,10 @@ test "a long line agrees with a plain list, while its items are reweighted and r
 
 test "an urn that's emptied again and again agrees with a new list each time" (seed: Int) {
   var pair = Pair {}, rng = random.new(seed)
+  mix = Mix { add: 6, draw_and_set_aside: 1, heavy_one_in: 50 }
   for _ in 0..6 {
-    for _ in 0..rng.below(120) {
-      weight = Amount.exactly(if rng.below(50) == 0 { 1 << 40 } else { rng.below(6) })
-      pick = u16(rng.below(1 << 16))
-      ticket = Amount.exactly(rng.below(pair.real.total() + 1))
-      pair.take_step(match rng.below(10) {
-        0..=5 => :add(weight)
-        6 => :set_weight(pick, weight)
-        7 => :remove(pick)
-        8 => :draw_and_remove(ticket)
-        else => :draw_and_set_aside(ticket)
-      })
-    }
-
+    count = rng.below(120)
+    pair.take_random_steps(count, mix, edit rng)
     pair.expect_same()
     pair.take_step(:empty)
     pair.expect_same()
