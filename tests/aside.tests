@@ -147,3 +147,56 @@ test "five distinct items can be kept, and then the urn is as it was" (seed: Int
   letters.put_all_back()
   expect Set.of(sample).size == 5 and winners(letters) == "AABBCCDDEEFF"
 }
+
+test "the slot that was freed last is reused first, whether or not its item was aside" {
+  var letters = Urn<Text>.new()
+  [_, b, _, d] = [
+    letters.add("A", 1),
+    letters.add("B", 2),
+    letters.add("C", 3),
+    letters.add("D", 4),
+  ]
+  letters.set_aside(b)
+  _ = letters.remove(d)
+  expect letters.remove(b)?.weight == 2
+  expect letters.draw_and_remove(0).item == "A"
+  expect letters.offer("X", -1) is :refused("X", :negative_weight)
+  for letter in ["P", "Q", "R", "S"] { expect letters.offer(letter, 1) is :added(_) }
+  expect winners(letters) == "PQCCCRS"
+}
+
+test "an item that's reweighted to zero while it's aside can be set aside again" {
+  var letters = Urn<Text>.new()
+  [a, b] = [letters.add("A", 3), letters.add("B", 2)]
+  letters.set_aside(a)
+  letters.set_aside(b)
+  letters.set_weight(a, 0)
+  letters.set_aside(a)
+  expect entries_text(letters.aside_entries()) == "B2 A0" and letters.aside_total() == 2
+  letters.put_all_back()
+  expect letters.size() == 2 and letters.weight(a) == 0 and winners(letters) == "BB"
+}
+
+test "removing an item that's aside makes room for its weight" {
+  var letters = Urn<Text>.new()
+  a = letters.add("A", most)
+  letters.set_aside(a)
+  expect letters.offer("B", 1) is :refused("B", :total_overflow)
+  expect letters.remove(a)?.weight == most
+  expect letters.offer("B", most) is :added(_)
+  expect letters.draw(most - 1).item == "B" and letters.aside_total() == 0
+}
+
+test "the last item of a block can come back heavy enough to widen that block" {
+  heavy = 1 << 26
+  var numbers = Urn<Int>.new()
+  handles = List.filled_by(40, number => numbers.add(number, 1))
+  numbers.set_aside(handles[31])
+  numbers.set_weight(handles[31], heavy)
+  expect numbers.total() == 39 and numbers.draw(31).item == 32
+  numbers.put_back(handles[31])
+  expect numbers.total() == 67_108_903
+  for (ticket, number) in [(30, 30), (31, 31), (heavy + 30, 31), (heavy + 31, 32)] {
+    expect numbers.draw(ticket).item == number
+  }
+}

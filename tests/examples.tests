@@ -153,4 +153,12 @@ test "an item needn't be one that can be copied" {
   expect prizes.draw_and_remove(0).item.name == "bicycle"
 }
 
-expect "{Refusal.total_overflow}" == "the total weight can't be more than 9223372036854775807"
+test "each refusal says why" {
+  expect Refusal.all.map(refusal => "{refusal}") == [
+    "the urn has no weight left to draw from",
+    "a ticket has to be at least 0, and less than the total weight",
+    "a weight can't be negative",
+    "the total weight can't be more than 9223372036854775807",
+    "the item isn't in the urn",
+  ]
+}
