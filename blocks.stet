@@ -8,14 +8,16 @@ import masks
 
 part proofs/blocks
 
-pub const block_size = 32
+const block_bits = 5
+pub const block_size = 1 << block_bits
 
 const light_limit = 1 << 26
 const moved = -1
 
 pub type Weight = Int where it >= 0
 
-type Place = Int where 0 <= it < block_size
+// Where a weight is within its block.
+type Offset = Int where 0 <= it < block_size
 type LightBlock = [i32; block_size]
 type HeavyBlock = [Weight; block_size]
 
@@ -41,7 +43,7 @@ pub inline fn Blocks.weight(self, at: Size) -> Weight {
   claim result == @weights[at]
 
   weight = @light[at / block_size][at % block_size]
-  if weight >= 0 { return Int(weight) }
+  if not has_moved(weight) { return Int(weight) }
   heavy = @heavy[at / block_size] else never
   heavy.value[at % block_size]
 }
@@ -63,11 +65,11 @@ pub inline fn Blocks.set(edit self, at: Size, weight: Weight) {
   require at < @size
   claim @weights == (old @weights).with_item_at(at, weight)
 
-  (block, place) = (at / block_size, at % block_size)
-  if weight < light_limit and @light[block][place] >= 0 {
-    @light[block][place] = i32(weight)
+  (block, offset) = (at / block_size, at % block_size)
+  if weight < light_limit and not has_moved(@light[block][offset]) {
+    @light[block][offset] = i32(weight)
   } else {
-    set_heavy(edit @light[block], edit @heavy[block], place, weight)
+    set_heavy(edit @light[block], edit @heavy[block], offset, weight)
   }
 
   @weights = proof_only(@weights.with_item_at(at, weight))
@@ -80,7 +82,7 @@ internal inline fn Blocks.find(self, block: Size, ticket: Int) -> Size {
   proved require @weights.sum() <= Int.max_value()
   claim result < @size and falls_in(@weights, result, first + ticket)
 
-  if @light[block][0] >= 0 {
+  if not has_moved(@light[block][0]) {
     proof light_sums(@light[block], @weights, block)
     return block * block_size + find_light(@light[block], i32(ticket))
   }
@@ -90,8 +92,12 @@ internal inline fn Blocks.find(self, block: Size, ticket: Int) -> Size {
   block * block_size + find_heavy(heavy.value, ticket)
 }
 
-fn set_heavy(edit light: LightBlock, edit heavy: Box<HeavyBlock>?, place: Place, weight: Weight) {
-  proved require heavy is not none or every each in light { each >= 0 }
+// `moved` is the only negative number in a light block. Testing the sign, and not for that number,
+// tells the compiler that anything else is a Weight.
+inline fn has_moved(light: i32) -> Bool { light < 0 }
+
+fn set_heavy(edit light: LightBlock, edit heavy: Box<HeavyBlock>?, offset: Offset, weight: Weight) {
+  proved require heavy is not none or every each in light { not has_moved(each) }
   claim if old heavy is none {
     every each in light { each == moved }
   } else {
@@ -99,7 +105,7 @@ fn set_heavy(edit light: LightBlock, edit heavy: Box<HeavyBlock>?, place: Place,
   }
 
   claim heavy is some(block) and every at in 0..block_size {
-    block.value[at] == if at == place { weight } else { stored(old light, old heavy, at) }
+    block.value[at] == if at == offset { weight } else { stored(old light, old heavy, at) }
   }
 
   if heavy is none {
@@ -109,7 +115,7 @@ fn set_heavy(edit light: LightBlock, edit heavy: Box<HeavyBlock>?, place: Place,
     light = [moved; block_size]
   }
 
-  if edit heavy is some(block) { block.value[place] = weight }
+  if edit heavy is some(block) { block.value[offset] = weight }
 }
 
 // Works out all of a block's running sums at once, and finds the first that's above the ticket.
@@ -121,7 +127,7 @@ simd fn find_light(block: LightBlock, ticket: i32) -> u8 {
   claim result < block_size and block[..result].sum() <= ticket < block[..result + 1].sum()
 
   var sums = block, earlier = [i32(0); block_size]
-  for bit in 0..5 {
+  for bit in 0..block_bits {
     invariant every at in 0..block_size {
       sums[at] == block[..at + 1].sum() - block[..max(at + 1 - (1 << bit), 0)].sum()
     }
@@ -137,7 +143,9 @@ simd fn find_light(block: LightBlock, ticket: i32) -> u8 {
   u8(masks.first_set_bit(masks.bitmask_x32(at => sums[at] > ticket)))
 }
 
-// The same for a block of Ints.
+// The same for a block of Ints. The two can't be one generic function, since a type parameter has
+// no wrapping addition. Nor can a light block be widened and searched here, which would halve the
+// number of weights in each vector.
 simd fn find_heavy(block: HeavyBlock, ticket: Int) -> u8 {
   proved require every end in 0..=block_size { 0 <= block[..end].sum() <= Int.max_value() }
   proved require 0 <= ticket < block.sum()
@@ -145,7 +153,7 @@ simd fn find_heavy(block: HeavyBlock, ticket: Int) -> u8 {
 
   var sums = [0; block_size], earlier = [0; block_size]
   for at in 0..block_size { sums[at] = block[at] }
-  for bit in 0..5 {
+  for bit in 0..block_bits {
     invariant every at in 0..block_size {
       sums[at] == block[..at + 1].sum() - block[..max(at + 1 - (1 << bit), 0)].sum()
     }
@@ -161,7 +169,7 @@ simd fn find_heavy(block: HeavyBlock, ticket: Int) -> u8 {
   u8(masks.first_set_bit(masks.bitmask_x32(at => sums[at] > ticket)))
 }
 
-// The claims above are written in these terms. They can't go in proofs/, which importers don't get.
+// The claims above are written in these terms, which are never compiled.
 
 pub spec fn blocks_for(size: Int) -> Int { (size + block_size - 1) / block_size }
 
@@ -174,19 +182,19 @@ pub spec fn falls_in(weights: [Int], at: Int, ticket: Int) -> Bool {
   sum_before(weights, at) <= ticket < sum_before(weights, at + 1)
 }
 
-// The places after the last weight count as zeros.
-spec fn weight_at(weights: [Int], block: Int, place: Int) -> Int {
-  weights.get(block * block_size + place) else 0
+// The offsets after the last weight count as zeros.
+spec fn weight_at(weights: [Int], block: Int, offset: Int) -> Int {
+  weights.get(block * block_size + offset) else 0
 }
 
-spec fn stored(light: LightBlock, heavy: Box<HeavyBlock>?, place: Place) -> Int {
-  if heavy is some(block) { block.value[place] } else { light[place] }
+spec fn stored(light: LightBlock, heavy: Box<HeavyBlock>?, offset: Offset) -> Int {
+  if heavy is some(block) { block.value[offset] } else { light[offset] }
 }
 
 spec fn stores(light: LightBlock, heavy: Box<HeavyBlock>?, weights: [Int], block: Int) -> Bool {
-  every place in 0..block_size {
-    stored(light, heavy, place) == weight_at(weights, block, place)
-      and if heavy is none { 0 <= light[place] < light_limit } else { light[place] == moved }
+  every offset in 0..block_size {
+    stored(light, heavy, offset) == weight_at(weights, block, offset)
+      and if heavy is none { 0 <= light[offset] < light_limit } else { light[offset] == moved }
   }
 }
 

@@ -124,8 +124,8 @@ inline fn Tree.find_block(self, ticket: Int) -> (Size, Int) {
     invariant level == 0 or at < @levels[level - 1].size
 
     // The ticket falls in that row, `left` from its start.
-    invariant left == ticket - first_ticket(@weights(), level, at)
-      and ticket < first_ticket(@weights(), level, at + 1)
+    invariant left == ticket - tickets_before(@weights(), level, at)
+      and ticket < tickets_before(@weights(), level, at + 1)
 
     (at, left) = @descend(level, at, left)
   }
@@ -139,19 +139,19 @@ inline fn Tree.find_block(self, ticket: Int) -> (Size, Int) {
 // This is a function for the sake of its claims. A user's `claim never panics` can lean on those,
 // where it would have to work through a loop's steps again.
 inline fn Tree.descend(self, level: Size, row: Size, left: u64) -> (Size, u64) {
-  spec ticket = first_ticket(@weights(), level + 1, row) + left
+  spec ticket = tickets_before(@weights(), level + 1, row) + left
   proved require level < @levels.size and row < @levels[level].size
-  proved require ticket < first_ticket(@weights(), level + 1, row + 1)
+  proved require ticket < tickets_before(@weights(), level + 1, row + 1)
   claim level == 0 or result.0 < @levels[level - 1].size
-  claim result.1 == ticket - first_ticket(@weights(), level, result.0)
-  claim ticket < first_ticket(@weights(), level, result.0 + 1)
+  claim result.1 == ticket - tickets_before(@weights(), level, result.0)
+  claim ticket < tickets_before(@weights(), level, result.0 + 1)
 
   (place, rest) = @levels[level][row].find(left)
   below = row * row_size + place
 
   // Don't prune these. Importers don't get proofs/found, and without them their search gives up.
-  prove rest == ticket - first_ticket(@weights(), level, below) by { cases place }
-  prove ticket < first_ticket(@weights(), level, below + 1) by { cases place }
+  prove rest == ticket - tickets_before(@weights(), level, below) by { cases place }
+  prove ticket < tickets_before(@weights(), level, below + 1) by { cases place }
 
   proof level_is_spanned(@levels, @weights(), level, below)
   (below, rest)
@@ -226,20 +226,20 @@ fn make_room(
   }
 }
 
-// The claims above are written in these terms. They can't go in proofs/, which importers don't get.
+// The claims above are written in these terms, which are never compiled.
 // A place on level 0 is a block, and one on a higher level is a row of the level below.
 
 // A third of log2(size), rounded down, or 0 for a size of 0.
 pub spec fn log8(size: Size) -> Int { max(size.bit_width() - 1, 0) / 3 }
 
 // The sum of the weights before a place.
-spec fn first_ticket(weights: [Int], level: Int, place: Int) -> Int {
+spec fn tickets_before(weights: [Int], level: Int, place: Int) -> Int {
   claim if place == 0 { result == 0 }
 
   if level <= 0 {
     sum_before(weights, place * block_size)
   } else {
-    first_ticket(weights, level - 1, place * row_size)
+    tickets_before(weights, level - 1, place * row_size)
   }
 }
 
@@ -257,8 +257,8 @@ spec fn has_shape(levels: [List<Row>], block_count: Int) -> Bool {
 }
 
 spec fn span_sum(weights: [Int], level: Int, row: Int, node: Place) -> Int {
-  first_ticket(weights, level, row * row_size + node + 1)
-    - first_ticket(weights, level, row * row_size + span_start(node))
+  tickets_before(weights, level, row * row_size + node + 1)
+    - tickets_before(weights, level, row * row_size + span_start(node))
 }
 
 spec fn holds_sums(rows: [Row], level: Int, weights: [Int]) -> Bool {

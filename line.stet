@@ -80,7 +80,7 @@ pub fn Line.push(edit self, slot: Size, weight: Weight) {
 pub fn Line.remove(edit self, slot: Size) -> Weight {
   require @has(slot)
   claim result == (old self).weight(slot) and @total == old @total - result
-  claim @order == less(old @order, slot) and @size() == (old self).size() - 1
+  claim @order == without_slot(old @order, slot) and @size() == (old self).size() - 1
   claim not @has(slot) and @differs_only_at(slot, old self)
   claim never panics
 
@@ -89,7 +89,7 @@ pub fn Line.remove(edit self, slot: Size) -> Weight {
   if behind is some(other) { @links[other].ahead = ahead } else { @last = ahead }
   proof one_leaves(old @links, @links, @order, slot)
   @total -= weight
-  @order = proof_only(less(@order, slot))
+  @order = proof_only(without_slot(@order, slot))
   weight
 }
 
@@ -105,8 +105,8 @@ pub fn Line.set_weight(edit self, slot: Size, weight: Weight) {
 
 // The claims above are written in these terms, which are never compiled.
 
-// An order without a slot, if it had it. The others stay as they were.
-pub spec fn less(order: [Size], slot: Size) -> [Size] {
+// The order that's left once a slot is taken out, if it was there.
+pub spec fn without_slot(order: [Size], slot: Size) -> [Size] {
   if order.find(slot) is some(at) { order.without(at) } else { order }
 }
 

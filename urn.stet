@@ -9,7 +9,7 @@ pub module
 import ./blocks { block_size, block_visits, sum_before }
 import ./fenwick { log8 }
 import ./ids { Ids }
-import ./line { Line, less }
+import ./line { Line, without_slot }
 import ./rows { row_visits }
 
 part proofs/urn
@@ -732,7 +732,7 @@ pub spec fn Urn.is_without(self, removed: Removed<T>, before: Urn<T>) -> Bool {
     and @differs_only_at(removed.handle, before)
     and before.slot(removed.handle) is some(freed)
     and @freed_slots() == before.freed_slots() + [freed]
-    and @waiting_slots() == less(before.waiting_slots(), freed)
+    and @waiting_slots() == without_slot(before.waiting_slots(), freed)
 }
 
 // Every handle finds the item and the weight that it did before, in the same slot. The two totals
@@ -753,7 +753,7 @@ pub spec fn Urn.differs_only_in_line(self, before: Urn<T>) -> Bool {
 // This urn is `before`, with that item at the end of the line and its tickets gone.
 pub spec fn Urn.has_set_aside(self, handle: Handle<T>, before: Urn<T>) -> Bool {
   @slot(handle) is some(slot)
-    and @waiting_slots() == less(before.waiting_slots(), slot) + [slot]
+    and @waiting_slots() == without_slot(before.waiting_slots(), slot) + [slot]
     and @is_aside(handle)
     and @weight(handle) is some(weight)
     and @total() == before.total() - (if before.is_aside(handle) { 0 } else { weight })
@@ -764,7 +764,7 @@ pub spec fn Urn.has_set_aside(self, handle: Handle<T>, before: Urn<T>) -> Bool {
 // This urn is `before`, with that item out of the line and its tickets back.
 pub spec fn Urn.has_put_back(self, handle: Handle<T>, before: Urn<T>) -> Bool {
   @slot(handle) is some(slot)
-    and @waiting_slots() == less(before.waiting_slots(), slot)
+    and @waiting_slots() == without_slot(before.waiting_slots(), slot)
     and not @is_aside(handle)
     and @weight(handle) == @total() - before.total()
     and @differs_only_in_line(before)

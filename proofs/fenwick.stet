@@ -10,8 +10,8 @@ spec fn place_above(at: Int, level: Int) -> Int {
 
 proof fn later_tickets_move(was: [Int], at: Int, change: Int, level: Int, place: Int) {
   require 0 <= at < was.size
-  claim first_ticket(was.with_item_at(at, was[at] + change), level, place)
-    == first_ticket(was, level, place) + if place > place_above(at, level) { change } else { 0 }
+  claim tickets_before(was.with_item_at(at, was[at] + change), level, place)
+    == tickets_before(was, level, place) + if place > place_above(at, level) { change } else { 0 }
 
   if level > 0 {
     later_tickets_move(was, at, change, level - 1, place * row_size)
@@ -41,8 +41,8 @@ proof fn one_row_changes(was: [Int], at: Int, change: Int, level: Int, row_count
 proof fn tickets_rise(weights: [Int], level: Int, low: Int, high: Int) {
   require low <= high, every weight in weights { weight >= 0 }
   claim 0
-    <= first_ticket(weights, level, low)
-    <= first_ticket(weights, level, high)
+    <= tickets_before(weights, level, low)
+    <= tickets_before(weights, level, high)
     <= weights.sum()
 
   if level > 0 {
@@ -61,7 +61,7 @@ proof fn spans_fit(weights: [Int], level: Int, row: Int) {
 proof fn level_is_spanned(levels: [List<Row>], weights: [Int], level: Int, place: Int) {
   require has_shape(levels, blocks_for(weights.size)), 0 <= level <= levels.size
   claim if place >= places(levels, blocks_for(weights.size), level) {
-    first_ticket(weights, level, place) == weights.sum()
+    tickets_before(weights, level, place) == weights.sum()
   }
 
   if level > 0 {
@@ -86,7 +86,7 @@ proof fn spans_at_the_end(levels: [List<Row>], weights: [Int], level: Int) {
 }
 
 proof fn zero_moves_no_ticket(weights: [Int], level: Int, place: Int) {
-  claim first_ticket(weights + [0], level, place) == first_ticket(weights, level, place)
+  claim tickets_before(weights + [0], level, place) == tickets_before(weights, level, place)
 
   if level > 0 { zero_moves_no_ticket(weights, level - 1, place * row_size) }
 }

@@ -25,7 +25,7 @@ proof fn one_leaves(was: Map<Size, Link>, now: Map<Size, Link>, order: [Size], s
     }
   }
 
-  claim is_linked(now, less(order, slot))
+  claim is_linked(now, without_slot(order, slot))
 
   spec at = order.find(slot) else 0
   others_stay(order, at)
