@@ -6,11 +6,12 @@
 
 pub module
 
-import ./blocks { block_size, block_visits, sum_before }
+import ./blocks { block_visits, sum_before }
 import ./fenwick { log8 }
 import ./ids { Ids }
 import ./line { Line, without_slot }
 import ./rows { row_visits }
+import ./slots { Slots }
 
 part proofs/urn
 
@@ -51,42 +52,13 @@ Refusal is Shown {
   }
 }
 
-// The vacant slots make a chain, in which each has the index of the one that was freed before it.
-// The last one's link means nothing.
-type Contents<T: Owned> = held(T) | vacant(Size)
-
-// `marker` takes no memory. Prefetching it fetches one cache line, however large the item is.
-type Slot<T: Owned> { marker: [u8; 0] = [], contents: Contents<T> }
-
-fn Slot.is_held(self) -> Bool { @contents is :held(_) }
-
 // Each slot's weight is in the tree, at the same index. A vacant slot weighs zero there, and so
 // does one that's set aside, whose own weight is in `line`.
-// `chain` lists the vacant slots, oldest first. It's only in proofs, and takes no memory.
-pub type Urn<T: Owned> {
-  slots: List<Slot<T>>,
-  vacancies: Size,
-  last_freed: Size,
-  chain: ProofOnly<List<Size>>,
-  ids: Ids,
-  tree: fenwick.Tree,
-  line: Line,
-}
-  claim @tree.blocks.size == @slots.size and @ids.covers(@slots.size)
-  claim every at, slot in @slots { slot.is_held() or @tree.weight(at) == 0 }
-  claim @vacancies == @slots.count(slot => slot.contents is :vacant(_))
-  // The chain has each vacant slot once.
-  claim @chain.size == @vacancies and (@vacancies == 0 or @chain[@vacancies - 1] == @last_freed)
-  claim every j, at in @chain {
-    at < @slots.size and @slots[at].contents is :vacant(link) and (j == 0 or link == @chain[j - 1])
-  }
-  claim every j in 0..@chain.size {
-    every i in 0..j { @chain[i] != @chain[j] }
-  }
+pub type Urn<T: Owned> { slots: Slots<T>, ids: Ids, tree: fenwick.Tree, line: Line }
+  claim @tree.blocks.size == @slots.size() and @ids.covers(@slots.size())
+  claim every at, slot in @slots.list { not slot.is_vacant() or @tree.weight(at) == 0 }
   claim every at: Size {
-    if @line.has(at) {
-      at < @slots.size and @slots[at].is_held() and @tree.weight(at) == 0
-    }
+    if @line.has(at) { @slots.is_held(at) and @tree.weight(at) == 0 }
   }
   // There's always room to put everything back.
   claim @tree.total + @line.total <= Int.max_value()
@@ -98,15 +70,7 @@ pub fn Urn.new() -> Urn<T> {
   claim result.aside_count() == 0 and result.aside_total() == 0
   claim every handle: Handle<T> { not result.has(handle) }
 
-  Urn {
-    slots: [],
-    vacancies: 0,
-    last_freed: 0,
-    chain: proof_only([]),
-    ids: Ids.new(),
-    tree: fenwick.Tree.new(),
-    line: Line.new(),
-  }
+  Urn { slots: Slots.new(), ids: Ids.new(), tree: fenwick.Tree.new(), line: Line.new() }
 }
 
 // The number of tickets, which is the sum of the weights of the items that aren't aside.
@@ -122,7 +86,7 @@ pub fn Urn.size(self) -> Int {
   claim never panics
   claim terminates
 
-  @slots.size - @vacancies
+  @slots.size() - @slots.vacancies
 }
 
 pub fn Urn.has(self, handle: Handle<T>) -> Bool {
@@ -136,7 +100,7 @@ pub fn Urn.has(self, handle: Handle<T>) -> Bool {
 // Returns the item itself and not a copy, so "if edit urn.get(handle) is some(item)" can change it.
 pub fn Urn.get(self, handle: Handle<T>) -> edit T? {
   slot = try @slot_of(handle)
-  if edit @slots[slot].contents is :held(item) { item } else { none }
+  @slots.item(slot)
 }
 
 pub inline fn Urn.weight(self, handle: Handle<T>) -> Int? {
@@ -190,15 +154,11 @@ pub inline fn Urn.add(edit self, take item: T, weight: Int) -> Handle<T> fails R
   claim row_visits() <= 2 * log8(@slot_count()) + 2 and block_visits() <= 3
 
   check_weight(weight, @total() + @aside_total())
-  slot = if @vacancies > 0 { @last_freed } else { @slots.size }
-  if @vacancies > 0 {
-    :vacant(next) = replace(edit @slots[slot].contents, :held(item)) else never
-    @last_freed = next
-    @vacancies -= 1
-    @chain = proof_only(@chain[..@vacancies])
+  is_reused = @slots.vacancies > 0
+  slot = @slots.put(item)
+  if is_reused {
     @ids.renew(slot)
   } else {
-    @slots.push(Slot { contents: :held(item) })
     @tree.grow()
     @ids.open(slot)
   }
@@ -273,12 +233,12 @@ pub fn Urn.empty(edit self) -> List<Removed<T>> {
 
   var removed = List<Removed<T>>()
   removed.reserve_exact(@size())
-  fresh = Urn { ..Urn<T>.new(), ids: @ids.restarted(@slots.size) }
+  fresh = Urn { ..Urn<T>.new(), ids: @ids.restarted(@slots.size()) }
   Urn { slots, ids, tree, line, .. } = replace(edit self, fresh)
-  for at, slot in take slots {
-    invariant removed.size == at - (old @slots)[..at].count(each => each.contents is :vacant(_))
+  for at, slot in take slots.into_list() {
+    invariant removed.size == at - (old @slots).list[..at].count(each => each.is_vacant())
     invariant every done in 0..at {
-      (old @slots)[done].contents is :vacant(_)
+      not (old @slots).is_held(done)
         or any each in removed { each.handle == (old self).handle_at(done) }
     }
 
@@ -292,7 +252,7 @@ pub fn Urn.empty(edit self) -> List<Removed<T>> {
       }
     }
 
-    :held(item) = take slot.contents else continue
+    item = slot.into_item() else continue
     weight = line.weight(at) else tree.weight(at)
     removed.push(Removed { handle: Handle { id: ids.of(at) }, item, weight })
   }
@@ -504,14 +464,14 @@ pub fn Urn.entries(self) -> List<Entry<T>> {
   claim every at in 1..result.size { @comes_before(result[at - 1].handle, result[at].handle) }
 
   var entries = List<Entry<T>>()
-  for slot in 0..@slots.size {
+  for slot in 0..@slots.size() {
     invariant entries.size
       == slot
-        - @slots[..slot].count(each => each.contents is :vacant(_))
+        - @slots.list[..slot].count(each => each.is_vacant())
         - @waiting_slots().count(at => at < slot)
     invariant entries.sum(entry => entry.weight) == sum_before(@tree.weights(), slot)
     invariant every at in 0..slot {
-      @slots[at].contents is :vacant(_)
+      not @slots.is_held(at)
         or @line.has(at)
         or any entry in entries { entry.handle == @handle_at(at) }
     }
@@ -528,8 +488,8 @@ pub fn Urn.entries(self) -> List<Entry<T>> {
     if not @line.has(slot) and @entry_at(slot) is some(entry) { entries.push(entry) }
   }
 
-  prove every at in @waiting_slots() { @line.has(at) and at < @slots.size }
-  prove @waiting_slots().count(at => at < @slots.size) == @aside_count()
+  prove every at in @waiting_slots() { @line.has(at) and at < @slots.size() }
+  prove @waiting_slots().count(at => at < @slots.size()) == @aside_count()
   entries
 }
 
@@ -539,37 +499,24 @@ inline fn Urn.handle_at(self, slot: Size) -> Handle<T> { Handle { id: @ids.of(sl
 // The slot that holds a handle's item.
 inline fn Urn.slot_of(self, handle: Handle<T>) -> Size? {
   claim result
-    == if @ids.slot_of(handle.id) is some(at) and at < @slots.size and @slots[at].is_held() {
-      some(at)
-    } else {
-      none
-    }
+    == if @ids.slot_of(handle.id) is some(at) and @slots.is_held(at) { some(at) } else { none }
 
   slot = try @ids.slot_of(handle.id)
-
-  // With no vacancies there's no need to read the slot, which in a large urn waits for memory.
-  if slot < @slots.size and (@vacancies == 0 or @slots[slot].is_held()) { slot } else { none }
+  if @slots.is_held(slot) { slot } else { none }
 }
 
 // The slot that a ticket selects. A user's proof that a draw never panics rests on this claim.
 inline fn Urn.find(self, ticket: Int) -> Size {
   require 0 <= ticket < @total()
-  claim result < @slots.size and @slots[result].is_held() and not @line.has(result)
+  claim @slots.is_held(result) and not @line.has(result)
 
-  @tree.find(ticket, first => @prefetch_block(first))
-}
-
-// Starts to load the block of slots that begins at `first`, unless it's a short one at the end.
-// Every other slot is enough to reach all the cache lines of a block of Ints or Texts.
-inline fn Urn.prefetch_block(self, first: Size) {
-  if first > @slots.size - block_size { return }
-  for pair in 0..block_size / 2 { @slots[first + 2 * pair + 1].marker.prefetch(0) }
+  @tree.find(ticket, first => @slots.prefetch_block(first))
 }
 
 inline fn Urn.entry_at(self, slot: Size) -> Entry<T>? {
-  require slot < @slots.size
+  require slot < @slots.size()
 
-  :held(item) = @slots[slot].contents else return none
+  item = try @slots.item(slot)
   Entry { handle: @handle_at(slot), item, weight: @tree.weight(slot) }
 }
 
@@ -578,28 +525,23 @@ fn Urn.aside_entry_at(self, slot: Size) -> Entry<T> {
   claim @holds(result) and @slot(result.handle) == slot
 
   weight = @line.weight(slot) else panic("the slot is in line")
-  :held(item) = @slots[slot].contents else panic("a slot that's in line holds an item")
+  item = @slots.item(slot) else panic("a slot that's in line holds an item")
   Entry { handle: @handle_at(slot), item, weight }
 }
 
 inline fn Urn.take_out(edit self, slot: Size) -> Removed<T> {
-  require slot < @slots.size
-  proved require @slots[slot].is_held() and not @line.has(slot)
+  require slot < @slots.size()
+  proved require @slots.is_held(slot) and not @line.has(slot)
   claim result.handle == (old self).handle_at(slot) and @is_without(result, old self)
 
   (handle, weight) = (@handle_at(slot), @tree.weight(slot))
   @tree.set(slot, 0)
-  :held(item) =
-    replace(edit @slots[slot].contents, :vacant(@last_freed)) else panic("the slot holds an item")
-  @last_freed = slot
-  @vacancies += 1
-  @chain = proof_only(@chain + [slot])
-  Removed { handle, item, weight }
+  Removed { handle, item: @slots.vacate(slot), weight }
 }
 
 fn Urn.join_line(edit self, slot: Size) {
-  require slot < @slots.size
-  proved require @slots[slot].is_held()
+  require slot < @slots.size()
+  proved require @slots.is_held(slot)
   claim @has_set_aside(@handle_at(slot), old self)
 
   weight = if @line.has(slot) { @line.remove(slot) } else { @tree.weight(slot) }
@@ -642,7 +584,7 @@ pub spec fn Urn.held(self, removed: Removed<T>) -> Bool {
 pub spec fn Urn.slot(self, handle: Handle<T>) -> Size? { @slot_of(handle) }
 
 // The vacant slots, in the order that they were freed.
-pub spec fn Urn.freed_slots(self) -> [Size] { @chain }
+pub spec fn Urn.freed_slots(self) -> [Size] { @slots.freed }
 
 // The slots of the items that are aside, from the first in line to the last.
 pub spec fn Urn.waiting_slots(self) -> [Size] { @line.order }
@@ -652,7 +594,7 @@ pub spec fn Urn.waiting_slots(self) -> [Size] { @line.order }
 pub spec fn Urn.slot_count(self) -> Size {
   claim result == @size() + @freed_slots().size
 
-  @slots.size
+  @slots.size()
 }
 
 // Both items are in the urn, and the first has the earlier slot.
@@ -674,9 +616,7 @@ pub spec fn Urn.owns_ticket(self, handle: Handle<T>, ticket: Int) -> Bool {
 // Whether a handle's item has left its slot.
 pub spec fn Urn.is_spent(self, handle: Handle<T>) -> Bool {
   @ids.is_retired(handle.id)
-    or (@ids.slot_of(handle.id) is some(slot)
-      and slot < @slots.size
-      and @slots[slot].contents is :vacant(_))
+    or (@ids.slot_of(handle.id) is some(slot) and slot < @slots.size() and not @slots.is_held(slot))
 }
 
 // Every other handle finds the item and the weight that it did before, in the same slot, and is

@@ -8,7 +8,7 @@ internal proof fn tickets_match<T: Owned>(one: Urn<T>, other: Urn<T>) {
   claim every handle: Handle<T> { one.first_ticket(handle) == other.first_ticket(handle) }
 
   // In both trees, a slot weighs what its handle finds, or zero if that finds nothing.
-  prove every at in 0..one.slots.size { one.tree.weights()[at] == other.tree.weights()[at] } by {
+  prove every at in 0..one.slots.size() { one.tree.weights()[at] == other.tree.weights()[at] } by {
     spec handle = one.handle_at(at)
     prove one.slot(handle) == other.slot(handle) and one.weight(handle) == other.weight(handle)
   }
@@ -29,10 +29,10 @@ internal proof fn draws_match<T: Owned>(
     pairs.get(drawn.handle) == partner.handle
   }
 
-  prove one.slots.size == other.slots.size
+  prove one.slots.size() == other.slots.size()
 
   // A slot weighs what its partner does, or zero if it's vacant. The totals leave no room for more.
-  prove every at in 0..one.slots.size { one.tree.weights()[at] <= other.tree.weights()[at] } by {
+  prove every at in 0..one.slots.size() { one.tree.weights()[at] <= other.tree.weights()[at] } by {
     spec handle = one.handle_at(at)
     if one.has(handle) and pairs.get(handle) is some(partner) {
       prove one.line.has(at) == other.line.has(at)
