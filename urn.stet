@@ -9,9 +9,10 @@ pub module
 import ./blocks { block_visits, sum_before }
 import ./fenwick { log8 }
 import ./ids { Ids }
-import ./line { Line, without_slot }
+import ./line { without_slot }
 import ./rows { row_visits }
 import ./slots { Slots }
+import ./weights { Weights }
 
 part proofs/urn
 
@@ -52,16 +53,14 @@ Refusal is Shown {
   }
 }
 
-// Each slot's weight is in the tree, at the same index. A vacant slot weighs zero there, and so
-// does one that's set aside, whose own weight is in `line`.
-pub type Urn<T: Owned> { slots: Slots<T>, ids: Ids, tree: fenwick.Tree, line: Line }
-  claim @tree.blocks.size == @slots.size() and @ids.covers(@slots.size())
-  claim every at, slot in @slots.list { not slot.is_vacant() or @tree.weight(at) == 0 }
+// A slot has the same index in all three.
+pub type Urn<T: Owned> { slots: Slots<T>, ids: Ids, weights: Weights }
+  claim @weights.size() == @slots.size() and @ids.covers(@slots.size())
+  // A vacant slot has no tickets, and isn't aside.
+  claim every at, slot in @slots.list { not slot.is_vacant() or @weights.tree.weight(at) == 0 }
   claim every at: Size {
-    if @line.has(at) { @slots.is_held(at) and @tree.weight(at) == 0 }
+    if @weights.line.has(at) { @slots.is_held(at) }
   }
-  // There's always room to put everything back.
-  claim @tree.total + @line.total <= Int.max_value()
 
 pub fn Urn.new() -> Urn<T> {
   claim never panics
@@ -70,7 +69,7 @@ pub fn Urn.new() -> Urn<T> {
   claim result.aside_count() == 0 and result.aside_total() == 0
   claim every handle: Handle<T> { not result.has(handle) }
 
-  Urn { slots: Slots.new(), ids: Ids.new(), tree: fenwick.Tree.new(), line: Line.new() }
+  Urn { slots: Slots.new(), ids: Ids.new(), weights: Weights.new() }
 }
 
 // The number of tickets, which is the sum of the weights of the items that aren't aside.
@@ -78,7 +77,7 @@ pub fn Urn.total(self) -> Int {
   claim never panics
   claim terminates
 
-  @tree.total
+  @weights.tree.total
 }
 
 // The number of items, including those that weigh zero or are aside.
@@ -108,7 +107,7 @@ pub inline fn Urn.weight(self, handle: Handle<T>) -> Int? {
   claim terminates
 
   slot = try @slot_of(handle)
-  @line.weight(slot) else @tree.weight(slot)
+  @weights.of(slot)
 }
 
 // An item that has left the urn isn't aside.
@@ -117,7 +116,7 @@ pub fn Urn.is_aside(self, handle: Handle<T>) -> Bool {
   claim terminates
   claim result == (@slot(handle) is some(slot) and @waiting_slots().has(slot))
 
-  @slot_of(handle) is some(slot) and @line.has(slot)
+  @slot_of(handle) is some(slot) and @weights.line.has(slot)
 }
 
 pub fn Urn.aside_count(self) -> Int {
@@ -125,7 +124,7 @@ pub fn Urn.aside_count(self) -> Int {
   claim terminates
   claim result == @waiting_slots().size
 
-  @line.size()
+  @weights.line.size()
 }
 
 // What the items that are aside weigh together.
@@ -133,7 +132,7 @@ pub fn Urn.aside_total(self) -> Int {
   claim never panics
   claim terminates
 
-  @line.total
+  @weights.line.total
 }
 
 // Puts an item in the urn, and returns its handle. It takes the slot that was freed last, or else
@@ -153,17 +152,17 @@ pub inline fn Urn.add(edit self, take item: T, weight: Int) -> Handle<T> fails R
   claim if succeeds { @has_added(result, old item, weight, old self) }
   claim row_visits() <= 2 * log8(@slot_count()) + 2 and block_visits() <= 3
 
-  check_weight(weight, @total() + @aside_total())
+  @weights.check_new(weight)
   is_reused = @slots.vacancies > 0
   slot = @slots.put(item)
   if is_reused {
     @ids.renew(slot)
   } else {
-    @tree.grow()
+    @weights.grow()
     @ids.open(slot)
   }
 
-  @tree.set(slot, weight)
+  @weights.fill(slot, weight)
   @handle_at(slot)
 }
 
@@ -186,7 +185,7 @@ pub inline fn Urn.offer(edit self, take item: T, weight: Int) -> Offered<T> {
 
   claim row_visits() <= 2 * log8(@slot_count()) + 2 and block_visits() <= 3
 
-  check_weight(weight, @total() + @aside_total()) catch refusal { return :refused(item, refusal) }
+  @weights.check_new(weight) catch refusal { return :refused(item, refusal) }
   :added(@add(item, weight) catch _ { panic("the weight was just checked") })
 }
 
@@ -204,9 +203,7 @@ pub fn Urn.remove(edit self, handle: Handle<T>) -> Removed<T>? {
   claim row_visits() <= log8((old self).slot_count()) and block_visits() <= 3
 
   slot = try @slot_of(handle)
-  if not @line.has(slot) { return @take_out(slot) }
-  weight = @line.remove(slot)
-  Removed { ..@take_out(slot), weight }
+  Removed { handle, weight: @weights.clear(slot), item: @slots.vacate(slot) }
 }
 
 // Takes out every item, aside or not, and returns them in the order of their slots. The urn gives
@@ -234,7 +231,7 @@ pub fn Urn.empty(edit self) -> List<Removed<T>> {
   var removed = List<Removed<T>>()
   removed.reserve_exact(@size())
   fresh = Urn { ..Urn<T>.new(), ids: @ids.restarted(@slots.size()) }
-  Urn { slots, ids, tree, line, .. } = replace(edit self, fresh)
+  Urn { slots, ids, weights } = replace(edit self, fresh)
   for at, slot in take slots.into_list() {
     invariant removed.size == at - (old @slots).list[..at].count(each => each.is_vacant())
     invariant every done in 0..at {
@@ -253,8 +250,7 @@ pub fn Urn.empty(edit self) -> List<Removed<T>> {
     }
 
     item = slot.into_item() else continue
-    weight = line.weight(at) else tree.weight(at)
-    removed.push(Removed { handle: Handle { id: ids.of(at) }, item, weight })
+    removed.push(Removed { handle: Handle { id: ids.of(at) }, item, weight: weights.of(at) })
   }
 
   removed
@@ -290,13 +286,7 @@ pub inline fn Urn.set_weight(edit self, handle: Handle<T>, weight: Int) fails Re
   claim row_visits() <= log8((old self).slot_count()) and block_visits() <= 3
 
   slot = @slot_of(handle) else fail :no_such_item
-  if @line.weight(slot) is some(was) {
-    check_weight(weight, @total() + @aside_total() - was)
-    @line.set_weight(slot, weight)
-  } else {
-    check_weight(weight, @total() + @aside_total() - @tree.weight(slot))
-    @tree.set(slot, weight)
-  }
+  @weights.set(slot, weight)
 }
 
 // Draws with replacement: returns the item that a ticket selects, and leaves it in the urn.
@@ -346,7 +336,12 @@ pub inline fn Urn.draw_and_remove(edit self, ticket: Int) -> Removed<T> fails Re
   claim row_visits() <= 2 * log8((old self).slot_count()) and block_visits() <= 10
 
   check_ticket(ticket, @total())
-  @take_out(@find(ticket))
+  slot = @find(ticket)
+  Removed {
+    handle: @handle_at(slot),
+    weight: @weights.clear_in_play(slot),
+    item: @slots.vacate(slot),
+  }
 }
 
 // Draws an item, and sets it aside. A call that edits the urn can't return a borrow of an item, so
@@ -377,7 +372,7 @@ pub fn Urn.set_aside(edit self, handle: Handle<T>) fails Refusal {
   claim if succeeds { @has_set_aside(handle, old self) } else { identical(self, old self) }
   claim row_visits() <= log8((old self).slot_count()) and block_visits() <= 3
 
-  @join_line(@slot_of(handle) else fail :no_such_item)
+  @weights.set_aside(@slot_of(handle) else fail :no_such_item)
 }
 
 // Gives an item its tickets again, wherever it is in line. If it isn't aside, nothing changes.
@@ -394,7 +389,7 @@ pub fn Urn.put_back(edit self, handle: Handle<T>) fails Refusal {
   claim row_visits() <= log8((old self).slot_count()) and block_visits() <= 3
 
   slot = @slot_of(handle) else fail :no_such_item
-  if @line.has(slot) { @leave_line(slot) }
+  if @weights.line.has(slot) { @leave_line(slot) }
 }
 
 // Puts back the item that's first in line and returns its handle, or none if nothing waits.
@@ -410,7 +405,7 @@ pub fn Urn.put_back_first(edit self) -> Handle<T>? {
 
   claim row_visits() <= log8((old self).slot_count()) and block_visits() <= 3
 
-  slot = try @line.first
+  slot = try @weights.line.first
   @leave_line(slot)
   @handle_at(slot)
 }
@@ -420,7 +415,7 @@ pub fn Urn.put_all_back(edit self) {
   claim terminates
   claim @aside_count() == 0 and @aside_total() == 0 and @differs_only_in_line(old self)
 
-  while @line.first is some(slot) {
+  while @weights.line.first is some(slot) {
     invariant @differs_only_in_line(old self)
     decreases @aside_count()
 
@@ -445,7 +440,7 @@ pub fn Urn.aside_entries(self) -> List<Entry<T>> {
     @holds(entry) and @slot(entry.handle) == @waiting_slots()[at]
   }
 
-  @line.slots().map(slot => @aside_entry_at(slot))
+  @weights.line.slots().map(slot => @aside_entry_at(slot))
 }
 
 // Lists the items that aren't aside, in the order that tickets are dealt to them.
@@ -469,10 +464,10 @@ pub fn Urn.entries(self) -> List<Entry<T>> {
       == slot
         - @slots.list[..slot].count(each => each.is_vacant())
         - @waiting_slots().count(at => at < slot)
-    invariant entries.sum(entry => entry.weight) == sum_before(@tree.weights(), slot)
+    invariant entries.sum(entry => entry.weight) == sum_before(@weights.tree.weights(), slot)
     invariant every at in 0..slot {
       not @slots.is_held(at)
-        or @line.has(at)
+        or @weights.line.has(at)
         or any entry in entries { entry.handle == @handle_at(at) }
     }
 
@@ -485,10 +480,10 @@ pub fn Urn.entries(self) -> List<Entry<T>> {
       @comes_before(entries[at - 1].handle, entries[at].handle)
     }
 
-    if not @line.has(slot) and @entry_at(slot) is some(entry) { entries.push(entry) }
+    if not @weights.line.has(slot) and @entry_at(slot) is some(entry) { entries.push(entry) }
   }
 
-  prove every at in @waiting_slots() { @line.has(at) and at < @slots.size() }
+  prove every at in @waiting_slots() { @weights.line.has(at) and at < @slots.size() }
   prove @waiting_slots().count(at => at < @slots.size()) == @aside_count()
   entries
 }
@@ -508,66 +503,38 @@ inline fn Urn.slot_of(self, handle: Handle<T>) -> Size? {
 // The slot that a ticket selects. A user's proof that a draw never panics rests on this claim.
 inline fn Urn.find(self, ticket: Int) -> Size {
   require 0 <= ticket < @total()
-  claim @slots.is_held(result) and not @line.has(result)
+  claim @slots.is_held(result) and not @weights.line.has(result)
 
-  @tree.find(ticket, first => @slots.prefetch_block(first))
+  @weights.tree.find(ticket, first => @slots.prefetch_block(first))
 }
 
 inline fn Urn.entry_at(self, slot: Size) -> Entry<T>? {
   require slot < @slots.size()
 
   item = try @slots.item(slot)
-  Entry { handle: @handle_at(slot), item, weight: @tree.weight(slot) }
+  Entry { handle: @handle_at(slot), item, weight: @weights.tree.weight(slot) }
 }
 
 fn Urn.aside_entry_at(self, slot: Size) -> Entry<T> {
-  proved require @line.has(slot)
+  proved require @weights.line.has(slot)
   claim @holds(result) and @slot(result.handle) == slot
 
-  weight = @line.weight(slot) else panic("the slot is in line")
+  weight = @weights.line.weight(slot) else panic("the slot is in line")
   item = @slots.item(slot) else panic("a slot that's in line holds an item")
   Entry { handle: @handle_at(slot), item, weight }
 }
 
-inline fn Urn.take_out(edit self, slot: Size) -> Removed<T> {
-  require slot < @slots.size()
-  proved require @slots.is_held(slot) and not @line.has(slot)
-  claim result.handle == (old self).handle_at(slot) and @is_without(result, old self)
-
-  (handle, weight) = (@handle_at(slot), @tree.weight(slot))
-  @tree.set(slot, 0)
-  Removed { handle, item: @slots.vacate(slot), weight }
-}
-
-fn Urn.join_line(edit self, slot: Size) {
-  require slot < @slots.size()
-  proved require @slots.is_held(slot)
-  claim @has_set_aside(@handle_at(slot), old self)
-
-  weight = if @line.has(slot) { @line.remove(slot) } else { @tree.weight(slot) }
-  @tree.set(slot, 0)
-  @line.push(slot, weight)
-}
-
 fn Urn.leave_line(edit self, slot: Size) {
-  proved require @line.has(slot)
+  proved require @weights.line.has(slot)
   claim @has_put_back(@handle_at(slot), old self)
 
-  @tree.set(slot, @line.remove(slot))
+  @weights.put_back(slot)
 }
 
 fn check_ticket(ticket: Int, total: Int) fails Refusal {
   if not 0 <= ticket < total {
     fail if total == 0 { :no_weight_left } else { :ticket_out_of_range }
   }
-}
-
-// Refuses a weight that can't stand beside the other items, which weigh `others` in all.
-fn check_weight(weight: Int, others: Int) fails Refusal {
-  require others >= 0
-
-  if weight < 0 { fail :negative_weight }
-  if weight > Int.max_value() - others { fail :total_overflow }
 }
 
 // The claims above are written in these terms, which are never compiled.
@@ -587,7 +554,7 @@ pub spec fn Urn.slot(self, handle: Handle<T>) -> Size? { @slot_of(handle) }
 pub spec fn Urn.freed_slots(self) -> [Size] { @slots.freed }
 
 // The slots of the items that are aside, from the first in line to the last.
-pub spec fn Urn.waiting_slots(self) -> [Size] { @line.order }
+pub spec fn Urn.waiting_slots(self) -> [Size] { @weights.line.order }
 
 // `add` only makes a slot when none is vacant, so this is the most items that it has held at once
 // since it was made or last emptied.
@@ -604,7 +571,7 @@ pub spec fn Urn.comes_before(self, first: Handle<T>, second: Handle<T>) -> Bool 
 
 // An item's tickets are one run, which starts at the sum of the weights in the slots before it.
 pub spec fn Urn.first_ticket(self, handle: Handle<T>) -> Int {
-  sum_before(@tree.weights(), @slot_of(handle) else 0)
+  sum_before(@weights.tree.weights(), @slot_of(handle) else 0)
 }
 
 pub spec fn Urn.owns_ticket(self, handle: Handle<T>, ticket: Int) -> Bool {

@@ -7,7 +7,7 @@ test "a steady turnover of items needs no more slots" {
     if numbers.size() == 3 { _ = numbers.draw_and_remove(n % 3) }
   }
 
-  expect numbers.slots.size() == 3 and numbers.tree.blocks.size == 3
+  expect numbers.slots.size() == 3 and numbers.weights.size() == 3
 }
 
 test "an urn that's only filled and drawn from stores no ids" {

@@ -8,13 +8,15 @@ internal proof fn tickets_match<T: Owned>(one: Urn<T>, other: Urn<T>) {
   claim every handle: Handle<T> { one.first_ticket(handle) == other.first_ticket(handle) }
 
   // In both trees, a slot weighs what its handle finds, or zero if that finds nothing.
-  prove every at in 0..one.slots.size() { one.tree.weights()[at] == other.tree.weights()[at] } by {
+  prove every at in 0..one.slots.size() {
+    one.weights.tree.weights()[at] == other.weights.tree.weights()[at]
+  } by {
     spec handle = one.handle_at(at)
     prove one.slot(handle) == other.slot(handle) and one.weight(handle) == other.weight(handle)
   }
 
   // So the two trees have the same weights.
-  prove one.tree.weights() == other.tree.weights()
+  prove one.weights.tree.weights() == other.weights.tree.weights()
 }
 
 // A ticket draws partners from the two urns.
@@ -32,14 +34,16 @@ internal proof fn draws_match<T: Owned>(
   prove one.slots.size() == other.slots.size()
 
   // A slot weighs what its partner does, or zero if it's vacant. The totals leave no room for more.
-  prove every at in 0..one.slots.size() { one.tree.weights()[at] <= other.tree.weights()[at] } by {
+  prove every at in 0..one.slots.size() {
+    one.weights.tree.weights()[at] <= other.weights.tree.weights()[at]
+  } by {
     spec handle = one.handle_at(at)
     if one.has(handle) and pairs.get(handle) is some(partner) {
-      prove one.line.has(at) == other.line.has(at)
+      prove one.weights.line.has(at) == other.weights.line.has(at)
     }
   }
 
-  none_is_less(one.tree.weights(), other.tree.weights())
+  none_is_less(one.weights.tree.weights(), other.weights.tree.weights())
   if one.draw(ticket) returns drawn and pairs.get(drawn.handle) is some(partner) {
     prove one.owns_ticket(drawn.handle, ticket)
     prove one.first_ticket(drawn.handle) == other.first_ticket(partner)
