@@ -153,17 +153,7 @@ pub inline fn Urn.add(edit self, take item: T, weight: Int) -> Handle<T> fails R
   claim row_visits() <= 2 * log8(@slot_count()) + 2 and block_visits() <= 3
 
   @weights.check_new(weight)
-  is_reused = @slots.vacancies > 0
-  slot = @slots.put(item)
-  if is_reused {
-    @ids.renew(slot)
-  } else {
-    @weights.grow()
-    @ids.open(slot)
-  }
-
-  @weights.fill(slot, weight)
-  @handle_at(slot)
+  @insert(item, weight)
 }
 
 // Adds an item as `add` does, but gives it back with the refusal if it's refused.
@@ -186,7 +176,7 @@ pub inline fn Urn.offer(edit self, take item: T, weight: Int) -> Offered<T> {
   claim row_visits() <= 2 * log8(@slot_count()) + 2 and block_visits() <= 3
 
   @weights.check_new(weight) catch refusal { return :refused(item, refusal) }
-  :added(@add(item, weight) catch _ { panic("the weight was just checked") })
+  :added(@insert(item, weight))
 }
 
 // Takes an item out of the urn, or returns none if it isn't there.
@@ -486,6 +476,25 @@ pub fn Urn.entries(self) -> List<Entry<T>> {
   prove every at in @waiting_slots() { @weights.line.has(at) and at < @slots.size() }
   prove @waiting_slots().count(at => at < @slots.size()) == @aside_count()
   entries
+}
+
+// Puts in an item whose weight has been checked.
+inline fn Urn.insert(edit self, take item: T, weight: Int) -> Handle<T> {
+  proved require 0 <= weight <= Int.max_value() - @total() - @aside_total()
+  claim @has_added(result, old item, weight, old self)
+  claim row_visits() <= 2 * log8(@slot_count()) + 2 and block_visits() <= 3
+
+  is_reused = @slots.vacancies > 0
+  slot = @slots.put(item)
+  if is_reused {
+    @ids.renew(slot)
+  } else {
+    @weights.grow()
+    @ids.open(slot)
+  }
+
+  @weights.fill(slot, weight)
+  @handle_at(slot)
 }
 
 // The handle of the item that's in a slot, or that was there last.
