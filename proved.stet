@@ -1,5 +1,6 @@
-// The spec's rules that span several calls. Each is a function that makes the calls as a user
-// would. This file is only here for its proofs, and the package's users can't import it.
+// The urn's rules that can't be claims on its own calls, most of them because they span several.
+// Each is a function that makes the calls as a user would, and is named for what it proves. This
+// file is only here for its proofs, and the package's users can't import it.
 
 // This covers the whole package. In a module that users import, it would bind their releases too,
 // which can't prove the guards that rest on our claims.
@@ -9,6 +10,8 @@ import ./blocks { block_visits }
 import ./fenwick { log8 }
 import ./rows { row_visits }
 import ./urn { Handle, Urn }
+
+part proofs/changes, proofs/item_types
 
 // Across all the tickets, an item that's aside is never drawn, and any other is drawn exactly as
 // many times as it weighs.
@@ -44,20 +47,6 @@ pub fn walk<T: Owned>(items: Urn<T>, ticket: Int) -> Handle<T>? {
 
   none
 }
-
-pub type Change<T: Owned> =
-  | add(T, Int)
-  | offer(T, Int)
-  | set_weight(Handle<T>, Int)
-  | overwrite(Handle<T>, T)
-  | remove(Handle<T>)
-  | draw_and_remove(Int)
-  | draw_and_set_aside(Int)
-  | set_aside(Handle<T>)
-  | put_back(Handle<T>)
-  | put_back_first
-  | put_all_back
-  | empty
 
 // Once an item is drawn without replacement, its handle finds nothing, whatever happens next.
 pub fn draw_then_change<T: Owned>(
@@ -175,35 +164,6 @@ pub fn with_a_twin<T: Owned + Copy>(changes: [Change<T>], ticket: Int) -> (Urn<T
   (items, twin)
 }
 
-fn apply_to_both<T: Owned + Copy>(edit items: Urn<T>, edit twin: Urn<T>, change: Change<T>) {
-  proved require items.differs_only_in_line(twin) and twin.aside_count() == 0
-  claim items.differs_only_in_line(twin) and twin.aside_count() == 0
-
-  match change {
-    // `offer_matches_add` proves that an offer is the same as an add.
-    :add(item, weight) | :offer(item, weight) => {
-      _ = items.add(item, weight) catch _ {}
-      _ = twin.add(item, weight) catch _ {}
-    }
-    :set_weight(handle, weight) => {
-      items.set_weight(handle, weight) catch _ {}
-      twin.set_weight(handle, weight) catch _ {}
-    }
-    :overwrite(handle, item) => {
-      overwrite(edit items, handle, item)
-      overwrite(edit twin, handle, item)
-    }
-    :remove(handle) => _ = (items.remove(handle), twin.remove(handle))
-    :draw_and_remove(ticket) => _ = twin.remove(items.draw_and_remove(ticket).handle) catch _ {}
-    :draw_and_set_aside(ticket) => items.draw_and_set_aside(ticket, _ => {}) catch _ {}
-    :set_aside(handle) => items.set_aside(handle) catch _ {}
-    :put_back(handle) => items.put_back(handle) catch _ {}
-    :put_back_first => _ = items.put_back_first()
-    :put_all_back => items.put_all_back()
-    :empty => _ = (items.empty(), twin.empty())
-  }
-}
-
 // An emptied urn and a new one, given the same items, changes and tickets, draw the same items.
 // Their handles differ, so the changes name items by the new urn's, and `pairs` has the emptied
 // urn's handle for each. The new urn needs its own copy of each item.
@@ -228,60 +188,6 @@ pub fn with_a_new_urn<T: Owned + Copy>(
 
   proof urn.draws_match(fresh, items, pairs, ticket)
   fresh
-}
-
-fn apply_in_pairs<T: Owned + Copy>(
-  edit items: Urn<T>,
-  edit fresh: Urn<T>,
-  edit pairs: Map<Handle<T>, Handle<T>>,
-  change: Change<T>,
-) {
-  proved require urn.are_paired(fresh, items, pairs)
-  claim urn.are_paired(fresh, items, pairs)
-
-  match change {
-    // `offer_matches_add` proves that an offer is the same as an add.
-    :add(item, weight) | :offer(item, weight) => {
-      partner = some(items.add(item, weight)) catch _ { none }
-      handle = some(fresh.add(item, weight)) catch _ { none }
-      if handle is some(key) and partner is some(value) { pairs[key] = value }
-    }
-    :set_weight(handle, weight) => if pairs.get(handle) is some(partner) {
-      items.set_weight(partner, weight) catch _ {}
-      fresh.set_weight(handle, weight) catch _ {}
-    }
-    :overwrite(handle, item) => if pairs.get(handle) is some(partner) {
-      overwrite(edit items, partner, item)
-      overwrite(edit fresh, handle, item)
-    }
-    :remove(handle) => if pairs.get(handle) is some(partner) {
-      _ = (items.remove(partner), fresh.remove(handle))
-    }
-    :draw_and_remove(ticket) => {
-      proof urn.draws_match(fresh, items, pairs, ticket)
-      _ = items.draw_and_remove(ticket) catch _ {}
-      _ = fresh.draw_and_remove(ticket) catch _ {}
-    }
-    :draw_and_set_aside(ticket) => {
-      proof urn.draws_match(fresh, items, pairs, ticket)
-      items.draw_and_set_aside(ticket, _ => {}) catch _ {}
-      fresh.draw_and_set_aside(ticket, _ => {}) catch _ {}
-    }
-    :set_aside(handle) => if pairs.get(handle) is some(partner) {
-      items.set_aside(partner) catch _ {}
-      fresh.set_aside(handle) catch _ {}
-    }
-    :put_back(handle) => if pairs.get(handle) is some(partner) {
-      items.put_back(partner) catch _ {}
-      fresh.put_back(handle) catch _ {}
-    }
-    :put_back_first => _ = (items.put_back_first(), fresh.put_back_first())
-    :put_all_back => {
-      items.put_all_back()
-      fresh.put_all_back()
-    }
-    :empty => _ = (items.empty(), fresh.empty())
-  }
 }
 
 // An offer has the handle or the refusal that an add to a twin has, and leaves the two urns alike.
@@ -312,6 +218,8 @@ pub fn add_at_the_end<T: Owned>(edit items: Urn<T>, take item: T, weight: Int) -
 
   items.add(item, weight)
 }
+
+// The last two rules are each about one call, which can't state them itself.
 
 // An edit through `get` changes that item, and no weight, slot or other item.
 pub fn overwrite<T: Owned>(edit items: Urn<T>, handle: Handle<T>, take item: T) {
@@ -350,52 +258,4 @@ pub fn draw_and_set_aside<T: Owned>(edit items: Urn<T>, ticket: Int) -> (Handle<
   claim row_visits() <= 2 * log8((old items).slot_count()) and block_visits() <= 11
 
   items.draw_and_set_aside(ticket, drawn => (drawn.handle, drawn.weight))
-}
-
-fn apply<T: Owned>(edit items: Urn<T>, take change: Change<T>) {
-  match take change {
-    :add(item, weight) => _ = items.add(item, weight)
-    :offer(item, weight) => _ = items.offer(item, weight)
-    :set_weight(handle, weight) => items.set_weight(handle, weight)
-    :overwrite(handle, item) => overwrite(edit items, handle, item)
-    :remove(handle) => _ = items.remove(handle)
-    :draw_and_remove(ticket) => _ = items.draw_and_remove(ticket)
-    :draw_and_set_aside(ticket) => _ = draw_and_set_aside(edit items, ticket)
-    :set_aside(handle) => items.set_aside(handle)
-    :put_back(handle) => items.put_back(handle)
-    :put_back_first => _ = items.put_back_first()
-    :put_all_back => items.put_all_back()
-    :empty => _ = items.empty()
-  }
-}
-
-// An item that can't be copied, needn't equal itself, and may equal one that isn't identical to it.
-pub unique type Awkward { number: F64, tags: Set<Text> }
-
-// `stet prove` checks generic code only for the types that it's used with, which are these.
-// slow/any_item.sh proves the same claims for a type about which nothing is known.
-pub fn use_each_type() {
-  use_every_rule<Int>(() => 0)
-  use_every_rule<Text>(() => "")
-  use_every_rule<Awkward>(() => Awkward { number: 0.0, tags: Set() })
-  use_twins<Int>(0)
-  use_twins<Text>("")
-}
-
-// Each rule is proved for all arguments, so it doesn't matter which ones it's given here.
-fn use_every_rule<T: Owned>(item: fn() -> T) {
-  var items = Urn<T>.new()
-  (handle, _) = add_twice(edit items, (item(), 1), [], (item(), 1))
-  _ = (items.has(handle), items.is_aside(handle), items.aside_count(), items.aside_entries().size)
-  _ = tickets_won(items, handle)
-  _ = walk(items, 0)
-  _ = is_overtaken(edit items, (0, 1), [], (0, 1))
-  _ = add_at_the_end(edit items, item(), 1)
-  _ = draw_then_change(edit items, 0, [])
-}
-
-fn use_twins<T: Owned + Copy>(item: T) {
-  var items = with_a_twin<T>([], 0).0
-  _ = with_a_new_urn(edit items, [], 0)
-  _ = offer_matches_add(edit items, item, 1)
 }
