@@ -15,7 +15,7 @@ part proofs/changes, proofs/item_types
 
 // Across all the tickets, an item that's aside is never drawn, and any other is drawn exactly as
 // many times as it weighs.
-pub fn tickets_won<T: Owned>(items: Urn<T>, handle: Handle<T>) -> Int {
+pub fn each_item_wins_its_weight<T: Owned>(items: Urn<T>, handle: Handle<T>) -> Int {
   spec weight = if items.is_aside(handle) { 0 } else { items.weight(handle) else 0 }
   claim succeeds and result == weight
 
@@ -31,7 +31,7 @@ pub fn tickets_won<T: Owned>(items: Urn<T>, handle: Handle<T>) -> Int {
 
 // Walking through the items and subtracting their weights from a ticket ends at the item that the
 // ticket draws. The walk runs off the end just for the tickets that `draw` claims to refuse.
-pub fn walk<T: Owned>(items: Urn<T>, ticket: Int) -> Handle<T>? {
+pub fn draw_agrees_with_a_walk<T: Owned>(items: Urn<T>, ticket: Int) -> Handle<T>? {
   require ticket >= 0
   claim if items.draw(ticket) returns drawn { result == drawn.handle }
   claim (result is none) == (ticket >= items.total())
@@ -49,7 +49,7 @@ pub fn walk<T: Owned>(items: Urn<T>, ticket: Int) -> Handle<T>? {
 }
 
 // Once an item is drawn without replacement, its handle finds nothing, whatever happens next.
-pub fn draw_then_change<T: Owned>(
+pub fn drawn_item_stays_gone<T: Owned>(
   edit items: Urn<T>,
   ticket: Int,
   take changes: List<Change<T>>,
@@ -68,7 +68,7 @@ pub fn draw_then_change<T: Owned>(
 }
 
 // Two adds never return equal handles, even for equal items, whatever happens between them.
-pub fn add_twice<T: Owned>(
+pub fn adds_never_share_a_handle<T: Owned>(
   edit items: Urn<T>,
   take first: (T, Int),
   take between: List<Change<T>>,
@@ -96,17 +96,17 @@ pub proof fn tickets_follow_slots<T: Owned>(items: Urn<T>, low: Int, high: Int) 
 
 // No item ever overtakes another, whatever happens to the urn. This only looks at what's drawn: if
 // two tickets in rising order draw two items, no later two draw them the other way around.
-pub fn is_overtaken<T: Owned>(
+pub fn no_item_is_overtaken<T: Owned>(
   edit items: Urn<T>,
   earlier: (Int, Int),
   take changes: List<Change<T>>,
   later: (Int, Int),
 ) -> Bool {
   require earlier.0 <= earlier.1, later.0 <= later.1
-  claim if succeeds { not result }
+  claim if succeeds { result }
 
   (first, second) = (items.draw(earlier.0).handle, items.draw(earlier.1).handle)
-  if first == second { return false }
+  if first == second { return true }
 
   // The lower ticket drew the earlier slot.
   prove items.comes_before(first, second) by { tickets_follow_slots(items, earlier.0, earlier.1) }
@@ -120,17 +120,17 @@ pub fn is_overtaken<T: Owned>(
   // Each has kept its slot or left the urn, so they haven't swapped.
   prove not items.comes_before(second, first)
   proof tickets_follow_slots(items, later.0, later.1)
-  items.draw(later.0).handle == second and items.draw(later.1).handle == first
+  not (items.draw(later.0).handle == second and items.draw(later.1).handle == first)
 }
 
 // An item that's set aside is never drawn until something is put back, however it's reweighted.
-pub fn comes_back_early<T: Owned>(
+pub fn aside_item_is_never_drawn<T: Owned>(
   edit items: Urn<T>,
   handle: Handle<T>,
   take changes: List<Change<T>>,
   ticket: Int,
 ) -> Bool {
-  claim if succeeds { not result }
+  claim if succeeds { result }
 
   items.set_aside(handle)
   for change in take changes {
@@ -141,12 +141,15 @@ pub fn comes_back_early<T: Owned>(
     apply(edit items, change) catch _ {}
   }
 
-  items.draw(ticket).handle == handle
+  items.draw(ticket).handle != handle
 }
 
 // Once all are back, every ticket draws what it does in a twin that has added, reweighted and
 // removed the same items, and set none aside. The twin needs its own copy of each item.
-pub fn with_a_twin<T: Owned + Copy>(changes: [Change<T>], ticket: Int) -> (Urn<T>, Urn<T>) {
+pub fn setting_aside_leaves_no_trace<T: Owned + Copy>(
+  changes: [Change<T>],
+  ticket: Int,
+) -> (Urn<T>, Urn<T>) {
   claim result.0.total() == result.1.total()
   claim if result.0.draw(ticket) returns drawn and result.1.draw(ticket) returns expected {
     drawn.handle == expected.handle and result.1.holds(drawn)
@@ -167,7 +170,7 @@ pub fn with_a_twin<T: Owned + Copy>(changes: [Change<T>], ticket: Int) -> (Urn<T
 // An emptied urn and a new one, given the same items, changes and tickets, draw the same items.
 // Their handles differ, so the changes name items by the new urn's, and `pairs` has the emptied
 // urn's handle for each. The new urn needs its own copy of each item.
-pub fn with_a_new_urn<T: Owned + Copy>(
+pub fn emptied_urn_draws_as_new<T: Owned + Copy>(
   edit items: Urn<T>,
   changes: [Change<T>],
   ticket: Int,
@@ -211,7 +214,7 @@ pub fn offer_matches_add<T: Owned + Copy>(
 }
 
 // With no slot vacant, a new item goes after all the others.
-pub fn add_at_the_end<T: Owned>(edit items: Urn<T>, take item: T, weight: Int) -> Handle<T> {
+pub fn new_item_goes_last<T: Owned>(edit items: Urn<T>, take item: T, weight: Int) -> Handle<T> {
   claim if succeeds and (old items).freed_slots().is_empty() {
     every other: Handle<T> { items.comes_before(other, result) == (old items).has(other) }
   }
@@ -222,7 +225,7 @@ pub fn add_at_the_end<T: Owned>(edit items: Urn<T>, take item: T, weight: Int) -
 // The last two rules are each about one call, which can't state them itself.
 
 // An edit through `get` changes that item, and no weight, slot or other item.
-pub fn overwrite<T: Owned>(edit items: Urn<T>, handle: Handle<T>, take item: T) {
+pub fn edit_changes_one_item<T: Owned>(edit items: Urn<T>, handle: Handle<T>, take item: T) {
   // These two are here because `get` returns a place, and so can't have claims of its own.
   claim never panics
   claim terminates
@@ -239,8 +242,10 @@ pub fn overwrite<T: Owned>(edit items: Urn<T>, handle: Handle<T>, take item: T) 
 
 // Drawing and setting aside has an ordinary draw's answer and refusals. These claims are here
 // because they depend on the function that it's given.
-pub fn draw_and_set_aside<T: Owned>(edit items: Urn<T>, ticket: Int) -> (Handle<T>, Int)
-    fails urn.Refusal {
+pub fn draw_and_set_aside_matches_draw<T: Owned>(
+  edit items: Urn<T>,
+  ticket: Int,
+) -> (Handle<T>, Int) fails urn.Refusal {
   claim never panics
   claim terminates
   claim if (old items).total() == 0 {

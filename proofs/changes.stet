@@ -21,10 +21,10 @@ fn apply<T: Owned>(edit items: Urn<T>, take change: Change<T>) {
     :add(item, weight) => _ = items.add(item, weight)
     :offer(item, weight) => _ = items.offer(item, weight)
     :set_weight(handle, weight) => items.set_weight(handle, weight)
-    :overwrite(handle, item) => overwrite(edit items, handle, item)
+    :overwrite(handle, item) => edit_changes_one_item(edit items, handle, item)
     :remove(handle) => _ = items.remove(handle)
     :draw_and_remove(ticket) => _ = items.draw_and_remove(ticket)
-    :draw_and_set_aside(ticket) => _ = draw_and_set_aside(edit items, ticket)
+    :draw_and_set_aside(ticket) => _ = draw_and_set_aside_matches_draw(edit items, ticket)
     :set_aside(handle) => items.set_aside(handle)
     :put_back(handle) => items.put_back(handle)
     :put_back_first => _ = items.put_back_first()
@@ -49,8 +49,8 @@ fn apply_to_both<T: Owned + Copy>(edit items: Urn<T>, edit twin: Urn<T>, change:
       twin.set_weight(handle, weight) catch _ {}
     }
     :overwrite(handle, item) => {
-      overwrite(edit items, handle, item)
-      overwrite(edit twin, handle, item)
+      edit_changes_one_item(edit items, handle, item)
+      edit_changes_one_item(edit twin, handle, item)
     }
     :remove(handle) => _ = (items.remove(handle), twin.remove(handle))
     :draw_and_remove(ticket) => _ = twin.remove(items.draw_and_remove(ticket).handle) catch _ {}
@@ -85,8 +85,8 @@ fn apply_in_pairs<T: Owned + Copy>(
       fresh.set_weight(handle, weight) catch _ {}
     }
     :overwrite(handle, item) => if pairs.get(handle) is some(partner) {
-      overwrite(edit items, partner, item)
-      overwrite(edit fresh, handle, item)
+      edit_changes_one_item(edit items, partner, item)
+      edit_changes_one_item(edit fresh, handle, item)
     }
     :remove(handle) => if pairs.get(handle) is some(partner) {
       _ = (items.remove(partner), fresh.remove(handle))

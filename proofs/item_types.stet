@@ -6,27 +6,27 @@ part of proved
 pub unique type Awkward { number: F64, tags: Set<Text> }
 
 pub fn use_each_type() {
-  use_every_rule<Int>(() => 0)
-  use_every_rule<Text>(() => "")
-  use_every_rule<Awkward>(() => Awkward { number: 0.0, tags: Set() })
-  use_twins<Int>(0)
-  use_twins<Text>("")
+  use_one_urn_rules<Int>(() => 0)
+  use_one_urn_rules<Text>(() => "")
+  use_one_urn_rules<Awkward>(() => Awkward { number: 0.0, tags: Set() })
+  use_two_urn_rules<Int>(0)
+  use_two_urn_rules<Text>("")
 }
 
 // Each rule is proved for all arguments, so it doesn't matter which ones it's given here.
-fn use_every_rule<T: Owned>(item: fn() -> T) {
+fn use_one_urn_rules<T: Owned>(item: fn() -> T) {
   var items = Urn<T>.new()
-  (handle, _) = add_twice(edit items, (item(), 1), [], (item(), 1))
+  (handle, _) = adds_never_share_a_handle(edit items, (item(), 1), [], (item(), 1))
   _ = (items.has(handle), items.is_aside(handle), items.aside_count(), items.aside_entries().size)
-  _ = tickets_won(items, handle)
-  _ = walk(items, 0)
-  _ = is_overtaken(edit items, (0, 1), [], (0, 1))
-  _ = add_at_the_end(edit items, item(), 1)
-  _ = draw_then_change(edit items, 0, [])
+  _ = each_item_wins_its_weight(items, handle)
+  _ = draw_agrees_with_a_walk(items, 0)
+  _ = no_item_is_overtaken(edit items, (0, 1), [], (0, 1))
+  _ = new_item_goes_last(edit items, item(), 1)
+  _ = drawn_item_stays_gone(edit items, 0, [])
 }
 
-fn use_twins<T: Owned + Copy>(item: T) {
-  var items = with_a_twin<T>([], 0).0
-  _ = with_a_new_urn(edit items, [], 0)
+fn use_two_urn_rules<T: Owned + Copy>(item: T) {
+  var items = setting_aside_leaves_no_trace<T>([], 0).0
+  _ = emptied_urn_draws_as_new(edit items, [], 0)
   _ = offer_matches_add(edit items, item, 1)
 }
