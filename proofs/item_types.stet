@@ -23,8 +23,12 @@ fn use_one_urn_rules<T: Owned>(item: fn() -> T) {
   _ = no_item_is_overtaken(edit items, (0, 1), [], (0, 1))
   _ = new_item_goes_last(edit items, item(), 1)
   _ = drawn_item_stays_gone(edit items, 0, [])
+  _ = aside_item_is_never_drawn(edit items, handle, [], 0)
+  edit_changes_one_item(edit items, handle, item())
+  _ = draw_and_set_aside_matches_draw(edit items, 0)
 }
 
+// Comparing two urns takes a copy of each item.
 fn use_two_urn_rules<T: Owned + Copy>(item: T) {
   var items = setting_aside_leaves_no_trace<T>([], 0).0
   _ = emptied_urn_draws_as_new(edit items, [], 0)
