@@ -200,9 +200,9 @@ The public claims are in urn.stet, and the rules that span several calls are in 
 - test/work.sh counts all the work of `add`, `remove`, `draw`, `set_weight` and `draw_and_remove`, of setting one item aside or putting it back, and of the questions about the line, with a thousand slots and with a million, and checks that its average grows no faster than the tree's depth.
 - test/samples.stet takes 100,000 samples of five from a million items in under ten seconds, both before and after all of them have waited in line.
 - test/emptying.stet checks that thirty urns that have each held a million items and been emptied take less than twice the peak memory of one, and the same for smaller ones with reused slots, heavy weights and a line. It also puts three items in an urn that once held a million, and empties it, 100,000 times in under ten seconds.
-- tests/ has examples, which include handles as keys of maps and sets, a copy's line and a copy of an urn that's then emptied, and compares the whole urn and its line with plain lists. It also counts prizes that can't be copied, through runs of offers and other changes. tests/large.tests does that for some 17,500 items, with four levels, heavy blocks and reused slots in one urn, but nothing aside.
+- test/api/ has examples, which include handles as keys of maps and sets, a copy's line and a copy of an urn that's then emptied, and compares the whole urn and its line with plain lists. It also counts prizes that can't be copied, through runs of offers and other changes. test/api/large.tests does that for some 17,500 items, with four levels, heavy blocks and reused slots in one urn, but nothing aside.
 - fenwick.tests compares the tree with a textbook one, and test/load.sh checks that an optimized build makes the same draws as that did.
-- test/importer.sh runs the tests in tests/ and the examples in a separate program that imports the package, and checks that such a program can't make up a handle or alter one. It releases this page's examples.
+- test/importer.sh runs the tests in test/api/ and the examples in a separate program that imports the package, and checks that such a program can't make up a handle or alter one. It releases this page's examples.
 - test/release.sh releases a program that makes every call, with claims of its own, and checks that without them it has none of the urn's to prove.
 - test/seeded.sh runs the player out of songs with each source of tickets, and proves that the seeded example's own code can't panic.
 - CI doesn't run the scripts in slow/, which release programs with no proofs saved. Run them after you change the code or a proof. slow/each_way.sh publishes the urn, and releases this page's examples and the demo (slow/examples.sh) from the folder and the published copy, trusted and not. Wherever it's allowed, it also releases steps that change the urn, draw and claim never to panic (slow/steps.sh). slow/pairs.sh claims that of every change but an add, followed by every other call, and slow/never_panics.sh claims it beside other claims.

@@ -9,8 +9,9 @@ scratch=$(mktemp -d)
 trap 'rm -rf "$scratch"' EXIT
 
 # Publishing writes package.proved beside the code, so this works on a copy.
-mkdir "$scratch/urn"
-cp -R ./*.stet ./*.tests ./*.fakes proofs tests "$scratch/urn"
+mkdir -p "$scratch/urn/test"
+cp -R ./*.stet ./*.tests ./*.fakes proofs "$scratch/urn"
+cp -R test/api "$scratch/urn/test"
 cd "$scratch/urn"
 stet publish "${1:-$scratch/host}" urn 1.0 | tee "$scratch/report"
 

@@ -1,12 +1,9 @@
 // Empties urns of a million items, and checks that they keep neither their memory nor their cost.
 import unix { Process }
 import urn { Urn }
+import ./helpers/check { check }
 
 const million = 1_000_000
-
-fn check(holds: Bool, rule: Str) {
-  if not holds { panic("it isn't so that {rule}") }
-}
 
 fn peak_memory() -> Int {
   :ok(_, _, bytes) = Process.resource_usage() else panic("a process can read its own usage")

@@ -13,7 +13,7 @@ for number in $(seq "$example_count"); do
 done
 
 # These come too, with only the name that they import changed.
-for folder in tests test demo bench; do
+for folder in test test/api test/helpers demo bench; do
   mkdir "$folder"
   for file in "$package/$folder"/*.stet "$package/$folder"/*.tests; do
     [ -f "$file" ] || continue

@@ -2,12 +2,9 @@
 // takes about a second, and would take hours if any of those calls walked through the items.
 import random
 import urn { Urn }
+import ./helpers/check { check }
 
 const size = 1_000_000
-
-fn check(holds: Bool, rule: Str) {
-  if not holds { panic("it isn't so that {rule}") }
-}
 
 fn weight_of(number: Int) -> Int { 1 + number % 5 }
 

@@ -1,12 +1,9 @@
 // Takes 100,000 samples of five from a million items, and then has them all wait in line. That
 // takes about a second, and would take hours if a call walked through the urn or the line.
 import urn { Urn }
+import ./helpers/check { check }
 
 const size = 1_000_000
-
-fn check(holds: Bool, rule: Str) {
-  if not holds { panic("it isn't so that {rule}") }
-}
 
 fn take_samples(edit numbers: Urn<Int>) {
   start = Clock.monotonic()

@@ -4,7 +4,7 @@ import urn { Entry, Handle, Removed, Urn }
 // The most that an urn's items can weigh together.
 pub const most = Int.max_value()
 
-// A prize can't be copied, and its function means that it can't be compared either.
+// A prize can't be copied or compared, and it holds a function as well as data.
 pub unique type Prize { pub name: Text, value: fn(Int) -> Int }
 
 pub fn Prize.new(name: Str) -> Prize { Prize { name, value: doubled } }
