@@ -3,6 +3,7 @@ A Stet package: an urn that draws items in exact proportion to their integer wei
 
 Add this folder to your program with `stet add PATH/TO/urn local/urn`, and then:
 
+<!-- example: shuffle -->
 ```stet
 import local/urn { Urn }
 
@@ -24,6 +25,7 @@ fn main() {
 
 An item can also be set aside for a while. This player never repeats any of its last twenty songs:
 
+<!-- example: player -->
 ```stet
 import local/urn { Urn }
 
@@ -57,6 +59,7 @@ It needs more than twenty songs that have weight. With twenty or fewer, they're 
 - `Random.below(0)` returns 0, and the urn refuses the draw with `:no_weight_left`.
 - A seeded generator's `rng.below(0)` panics, before the urn is called. So test the total first:
 
+<!-- example: seeded_player -->
 ```stet
 import local/urn { Urn }
 import random
@@ -131,6 +134,7 @@ Two handles from one urn are equal exactly when they came from the same `add`, e
 
 A refused `add` drops its item, so use `offer` for one that can't be copied. It accepts and refuses just what `add` does, and gives the same handle.
 
+<!-- example: prizes -->
 ```stet
 import local/urn { Urn }
 

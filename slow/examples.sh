@@ -5,8 +5,8 @@ set -eu
 cd "$(dirname "$0")/.."
 . test/helpers/app.sh
 
-for number in $(seq "$example_count"); do
-  example "$number" > src/main.stet
+for name in $examples; do
+  example "$name" > src/main.stet
   release_afresh
   out/main
 done

@@ -6,8 +6,8 @@ set -eu
 . test/helpers/app.sh
 
 # Each of the README's examples has a turn as the program's main.
-for number in $(seq "$example_count"); do
-  example "$number" > src/main.stet
+for name in $examples; do
+  example "$name" > src/main.stet
   stet release
   out/main
 done

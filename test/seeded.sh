@@ -6,7 +6,7 @@ set -eu
 . test/helpers/app.sh
 
 # With Random.below, each song plays once, and the 21st draw is refused.
-example 2 | sed 's/1\.\.=50/1..=20/' > src/main.stet
+example player | sed 's/1\.\.=50/1..=20/' > src/main.stet
 stet build --dev src/main.stet -o player
 if ./player > played 2> log; then exit 1; fi
 seq -f 'Song %g' 20 | sort > songs
@@ -14,7 +14,7 @@ sort played | diff songs -
 grep 'the urn has no weight left' log
 
 # With a seeded generator, nothing panics. The `must` line has that proved for any songs and seed.
-{ echo 'must only panic explicitly'; example 3; } > src/main.stet
+{ echo 'must only panic explicitly'; example seeded_player; } > src/main.stet
 stet prove
 stet build --dev src/main.stet -o player
 ./player > played

@@ -26,12 +26,16 @@ fi
 # Copies its input, with only the name that it imports the urn by changed.
 as_imported() { sed -E "s#^import (local/)?urn#import $urn#"; }
 
-example_count=$(grep -c '^```stet$' "$package/README.md")
+# README.md names each example in a comment on the line before it.
+examples=$(sed -n 's/^<!-- example: \(.*\) -->$/\1/p' "$package/README.md")
+if [ "$(echo "$examples" | sort -u | grep -c .)" != "$(grep -c '^```stet' "$package/README.md")" ]; then
+  echo "Each example in README.md needs a name of its own"
+  exit 1
+fi
 
-# Prints one of the README's examples, counting from 1.
+# Prints the example that has this name.
 example() {
-  awk -v wanted="$1" '/^```/ { inside = /stet/ && ++seen == wanted; next } inside' \
-    "$package/README.md" | as_imported
+  sed -n "/^<!-- example: $1 -->\$/,/^\`\`\`\$/p" "$package/README.md" | sed '1,2d;$d' | as_imported
 }
 
 # Releases with no proofs from earlier runs, as a new user does. Those could hide a search that fails.
