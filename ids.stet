@@ -100,6 +100,7 @@ pub fn Ids.renew(edit self, slot: Size) {
   require slot < @latest.size or @start + slot < first_packed
   claim (old self).slot_of(@of(slot)) is none and not (old self).is_retired(@of(slot))
   claim @slot_of(@of(slot)) == slot and @is_retired((old self).of(slot))
+  claim @start == old @start and @latest.size == max(old @latest.size, slot + 1)
   claim every other: Size { other == slot or @of(other) == (old self).of(other) }
   claim every id: Int {
     id == @of(slot)

@@ -110,7 +110,7 @@ pub spec fn without_slot(order: [Size], slot: Size) -> [Size] {
   if order.find(slot) is some(at) { order.without(at) } else { order }
 }
 
-spec fn Line.differs_only_at(self, changed: Size, before: Line) -> Bool {
+pub spec fn Line.differs_only_at(self, changed: Size, before: Line) -> Bool {
   every slot: Size { slot == changed or @weight(slot) == before.weight(slot) }
 }
 

@@ -53,12 +53,20 @@ pub inline fn Slots.item(self, at: Size) -> edit T? {
   if edit @list[at].contents is :held(item) { item } else { none }
 }
 
-// Stores an item, and returns its slot.
-pub inline fn Slots.put(edit self, take item: T) -> Size {
-  if @vacancies == 0 {
-    @list.push(Slot { contents: :held(item) })
-    return @list.size - 1
-  }
+// Stores an item in a new slot at the end.
+pub inline fn Slots.push(edit self, take item: T) {
+  claim @size() == (old self).size() + 1 and @freed == old @freed
+  claim @holds(@size() - 1, old item) and @differs_only_at(@size() - 1, old self)
+
+  @list.push(Slot { contents: :held(item) })
+}
+
+// Stores an item in the slot that was freed last, and returns that.
+internal inline fn Slots.refill(edit self, take item: T) -> Size {
+  proved require @vacancies > 0
+  claim result == (old @freed).last() and @freed == (old @freed)[..old @vacancies - 1]
+  claim @size() == (old self).size() and result < @size() and not (old self).is_held(result)
+  claim @holds(result, old item) and @differs_only_at(result, old self)
 
   at = @last_freed
   :vacant(next) = replace(edit @list[at].contents, :held(item)) else never
@@ -71,6 +79,9 @@ pub inline fn Slots.put(edit self, take item: T) -> Size {
 // Takes out a slot's item, and leaves the slot for the next one.
 internal inline fn Slots.vacate(edit self, at: Size) -> T {
   proved require @is_held(at)
+  claim (old self).holds(at, result) and not @is_held(at)
+  claim @size() == (old self).size() and @freed == old @freed + [at]
+  claim @differs_only_at(at, old self)
 
   :held(item) =
     replace(edit @list[at].contents, :vacant(@last_freed)) else panic("the slot holds an item")
@@ -87,4 +98,17 @@ pub inline fn Slots.into_list(take self) -> List<Slot<T>> { take @list }
 pub inline fn Slots.prefetch_block(self, first: Size) {
   if first > @list.size - block_size { return }
   for pair in 0..block_size / 2 { @list[first + 2 * pair + 1].marker.prefetch(0) }
+}
+
+// The claims above are written in these terms, which are never compiled.
+
+spec fn Slots.holds(self, at: Int, item: T) -> Bool {
+  0 <= at < @size() and @list[at].contents is :held(held) and identical(held, item)
+}
+
+// Every other slot that was there holds what it did.
+spec fn Slots.differs_only_at(self, changed: Int, before: Slots<T>) -> Bool {
+  every at, slot in before.list {
+    at == changed or (at < @size() and identical(@list[at], slot))
+  }
 }

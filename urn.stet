@@ -484,11 +484,12 @@ inline fn Urn.insert(edit self, take item: T, weight: Int) -> Handle<T> {
   claim @has_added(result, old item, weight, old self)
   claim row_visits() <= 2 * log8(@slot_count()) + 2 and block_visits() <= 3
 
-  is_reused = @slots.vacancies > 0
-  slot = @slots.put(item)
-  if is_reused {
+  var slot = @slots.size()
+  if @slots.vacancies > 0 {
+    slot = @slots.refill(item)
     @ids.renew(slot)
   } else {
+    @slots.push(item)
     @weights.grow()
     @ids.open(slot)
   }
@@ -525,6 +526,7 @@ inline fn Urn.entry_at(self, slot: Size) -> Entry<T>? {
 }
 
 fn Urn.aside_entry_at(self, slot: Size) -> Entry<T> {
+  require slot < @slots.size()
   proved require @weights.line.has(slot)
   claim @holds(result) and @slot(result.handle) == slot
 

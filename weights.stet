@@ -1,9 +1,10 @@
 // Each slot's weight, wherever it's kept. That's in the tree while the slot is in play, and in the
 // line while it's aside. A slot that's aside weighs zero in the tree, so it has no tickets.
 
-import ./blocks { Weight }
-import ./fenwick { Tree }
-import ./line { Line }
+import ./blocks { Weight, block_visits }
+import ./fenwick { Tree, log8 }
+import ./line { Line, without_slot }
+import ./rows { row_visits }
 import ./urn { Refusal }
 
 pub type Weights { pub readonly tree: Tree, pub readonly line: Line }
@@ -21,10 +22,19 @@ pub inline fn Weights.size(self) -> Size { @tree.blocks.size }
 // All the weights together, aside or not.
 inline fn Weights.sum(self) -> Int { @tree.total + @line.total }
 
-pub inline fn Weights.of(self, slot: Size) -> Weight { @line.weight(slot) else @tree.weight(slot) }
+pub inline fn Weights.of(self, slot: Size) -> Weight {
+  require slot < @size()
+
+  @line.weight(slot) else @tree.weight(slot)
+}
 
 // Appends a slot that's in play, and weighs zero.
-pub inline fn Weights.grow(edit self) { @tree.grow() }
+pub inline fn Weights.grow(edit self) {
+  claim @tree.weights() == (old @tree).weights() + [0] and @tree.total == old @tree.total
+  claim row_visits() <= log8(@size()) + 2 and block_visits() <= 1
+
+  @tree.grow()
+}
 
 // Refuses a weight that can't be added to these.
 pub inline fn Weights.check_new(self, weight: Int) fails Refusal { check_weight(weight, @sum()) }
@@ -46,6 +56,9 @@ internal inline fn Weights.set(edit self, slot: Size, weight: Int) fails Refusal
 internal inline fn Weights.fill(edit self, slot: Size, weight: Int) {
   proved require slot < @size() and not @line.has(slot)
   proved require 0 <= weight <= Int.max_value() - @sum()
+  claim @tree.weights() == (old @tree).weights().with_item_at(slot, weight)
+  claim @tree.total == old @tree.total - (old @tree).weights()[slot] + weight
+  claim row_visits() <= log8(@size()) and block_visits() <= 2
 
   @tree.set(slot, weight)
 }
@@ -53,6 +66,11 @@ internal inline fn Weights.fill(edit self, slot: Size, weight: Int) {
 // Returns a slot's weight, and leaves the slot in play with a weight of zero.
 internal inline fn Weights.clear(edit self, slot: Size) -> Weight {
   proved require slot < @size()
+  claim result == (old self).of(slot) and @sum() == (old self).sum() - result
+  claim @tree.weights() == (old @tree).weights().with_item_at(slot, 0)
+  claim @line.order == without_slot(old @line.order, slot) and not @line.has(slot)
+  claim @line.differs_only_at(slot, old @line)
+  claim row_visits() <= log8(@size()) and block_visits() <= 3
 
   if @line.has(slot) { @line.remove(slot) } else { @clear_in_play(slot) }
 }
@@ -69,6 +87,11 @@ internal inline fn Weights.clear_in_play(edit self, slot: Size) -> Weight {
 // Moves a slot to the end of the line, even if it was already waiting.
 internal inline fn Weights.set_aside(edit self, slot: Size) {
   proved require slot < @size()
+  claim @line.weight(slot) == (old self).of(slot) and @sum() == (old self).sum()
+  claim @tree.weights() == (old @tree).weights().with_item_at(slot, 0)
+  claim @line.order == without_slot(old @line.order, slot) + [slot]
+  claim @line.differs_only_at(slot, old @line)
+  claim row_visits() <= log8(@size()) and block_visits() <= 3
 
   weight = @clear(slot)
   @line.push(slot, weight)
