@@ -1,10 +1,13 @@
 #!/bin/sh
-# A user can prove that their own function never panics, though it draws from an urn. The cache
-# starts empty, as theirs does, since proofs from this folder would hide a search that fails there.
+# A user can claim that their function never panics beside claims about what it returns, in a
+# program that says `must only panic explicitly`. pairs.sh and each_way/steps.sh only try that claim
+# by itself.
 set -eu
 
 cd "$(dirname "$0")/.."
-cache=$(mktemp -d)
-trap 'rm -rf "$cache"' EXIT
+. test/helpers/app.sh
+. "$package/test/helpers/every_call.sh"
 
-STET_CACHE=$cache sh test/release.sh 'claim never panics'
+every_call > src/main.stet
+release_afresh
+run_every_call
