@@ -3,7 +3,7 @@
 # draws from it.
 set -eu
 
-cd "$(dirname "$0")/.."
+cd "$(dirname "$0")/../.."
 . test/helpers/app.sh
 
 # Takes a type of item, an item A and an item B.

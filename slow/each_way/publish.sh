@@ -1,10 +1,9 @@
 #!/bin/sh
-# Proves every claim for any type of item, where `stet prove` only covers the types that are used
-# here. Publishing does that, so this publishes to a scratch folder. It takes ten minutes.
-# An argument, if there is one, is a folder to publish to instead.
+# Publishes the urn to the folder that's its argument. That proves every claim for any type of item,
+# where `stet prove` only covers the types that are used here.
 set -eu
 
-cd "$(dirname "$0")/.."
+cd "$(dirname "$0")/../.."
 scratch=$(mktemp -d)
 trap 'rm -rf "$scratch"' EXIT
 
@@ -13,7 +12,7 @@ mkdir -p "$scratch/urn/test"
 cp -R ./*.stet ./*.tests ./*.fakes proofs "$scratch/urn"
 cp -R test/api "$scratch/urn/test"
 cd "$scratch/urn"
-stet publish "${1:-$scratch/host}" urn 1.0 | tee "$scratch/report"
+stet publish "$1" urn 1.0 | tee "$scratch/report"
 
 # Publishing passes even if that proof fails, and then leaves this line out.
 grep -q 'Programs that trust urn will assume its claims\.' "$scratch/report"

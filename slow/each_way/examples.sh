@@ -2,7 +2,7 @@
 # A new user can release each of the README's examples and the demo, and run them.
 set -eu
 
-cd "$(dirname "$0")/.."
+cd "$(dirname "$0")/../.."
 . test/helpers/app.sh
 
 for name in $examples; do
