@@ -43,7 +43,7 @@ pub inline fn Blocks.weight(self, at: Size) -> Weight {
   claim result == @weights[at]
 
   weight = @light[at / block_size][at % block_size]
-  if not has_moved(weight) { return Int(weight) }
+  if is_unmoved(weight) { return Int(weight) }
   heavy = @heavy[at / block_size] else never
   heavy.value[at % block_size]
 }
@@ -66,7 +66,7 @@ pub inline fn Blocks.set(edit self, at: Size, weight: Weight) {
   claim @weights == (old @weights).with_item_at(at, weight)
 
   (block, offset) = (at / block_size, at % block_size)
-  if weight < light_limit and not has_moved(@light[block][offset]) {
+  if weight < light_limit and is_unmoved(@light[block][offset]) {
     @light[block][offset] = i32(weight)
   } else {
     set_heavy(edit @light[block], edit @heavy[block], offset, weight)
@@ -82,7 +82,7 @@ internal inline fn Blocks.find(self, block: Size, ticket: Int) -> Size {
   proved require @weights.sum() <= Int.max_value()
   claim result < @size and falls_in(@weights, result, first + ticket)
 
-  if not has_moved(@light[block][0]) {
+  if is_unmoved(@light[block][0]) {
     proof light_sums(@light[block], @weights, block)
     return block * block_size + find_light(@light[block], i32(ticket))
   }
@@ -92,12 +92,12 @@ internal inline fn Blocks.find(self, block: Size, ticket: Int) -> Size {
   block * block_size + find_heavy(heavy.value, ticket)
 }
 
-// `moved` is the only negative number in a light block. Testing the sign, and not for that number,
-// tells the compiler that anything else is a Weight.
-inline fn has_moved(light: i32) -> Bool { light < 0 }
+// Whether a light block still has the weight itself, and not `moved`, its only negative number.
+// Testing the sign, and not for that number, tells the compiler that this is a Weight.
+inline fn is_unmoved(light: i32) -> Bool { light >= 0 }
 
 fn set_heavy(edit light: LightBlock, edit heavy: Box<HeavyBlock>?, offset: Offset, weight: Weight) {
-  proved require heavy is not none or every each in light { not has_moved(each) }
+  proved require heavy is not none or every each in light { is_unmoved(each) }
   claim if old heavy is none {
     every each in light { each == moved }
   } else {

@@ -22,8 +22,8 @@ pub inline fn Weights.size(self) -> Size { @tree.blocks.size }
 // All the weights together, aside or not.
 inline fn Weights.sum(self) -> Int { @tree.total + @line.total }
 
-pub inline fn Weights.of(self, slot: Size) -> Weight {
-  require slot < @size()
+internal inline fn Weights.of(self, slot: Size) -> Weight {
+  proved require slot < @size()
 
   @line.weight(slot) else @tree.weight(slot)
 }
