@@ -27,6 +27,8 @@ fn main() {
 Items can be of any type that owns its data, unless it's a `must finish` type. demo/main.stet has a longer shuffle and a chemical simulation, which you can run with `stet run demo/main.stet`.
 
 ## Calls
+Besides drawing and removing items, you can set one *aside* for a while. It then has no tickets, and waits in a *line* until you put it back.
+
 | Call | What it does |
 |-|-|
 | `Urn<T>.new()` | Makes an empty urn. |
@@ -50,7 +52,7 @@ Items can be of any type that owns its data, unless it's a `must finish` type. d
 | `aside_entries()` | Lists the line, first to last, with handles, items and weights. |
 
 ## Refusals
-A refused call fails with a `Refusal`, and changes nothing. If several of these apply, it gives the first.
+A refused call fails with a `Refusal`, and leaves the urn as it was. If several of these apply, it gives the first.
 
 | Refusal | When |
 |-|-|
@@ -80,7 +82,7 @@ fn main() {
 ```
 
 ## Setting items aside
-An item that's aside has no tickets, and waits in a line until you put it back. It stays in the urn, so you can still look it up, edit it or remove it. If you reweight it, it keeps its place in line and comes back with the new weight.
+An item that's aside stays in the urn, so you can still look it up, edit it or remove it. If you reweight it, it keeps its place in line and comes back with the new weight.
 
 This player never repeats any of its last twenty songs, so it needs more than twenty that have weight.
 
